@@ -1,0 +1,49 @@
+// The beats that the player has played, and the rhythm that the crew hears in them.
+import ./units { Phase, cycle, per_minute }
+
+// Beats that are further apart than this don't make a rhythm.
+const longest_interval = 2s
+
+// A fast rhythm still rings for this long, so that the gaps in a mashed key don't count as rests.
+const shortest_echo = 600ms
+
+// What the drum asks for at one moment: this tempo, and to be this far through the stroke.
+pub data Cue { tempo: Size, phase: Phase }
+
+type Interval = Duration where 0s < it <= longest_interval
+
+// `beats` has the time of each beat since the start of the race.
+pub type Drum { pub readonly beats: List<Duration> = [], interval: Interval? = none }
+
+pub fn Drum.new() -> Drum { Drum {} }
+
+// Two taps at the same instant are one beat.
+pub fn Drum.strike(edit self, now: Duration) {
+  // Every tap is kept as it was played, and no beat is made up.
+  claim @beats == old @beats + [now] or (@beats == old @beats and @beats.last() == now)
+
+  if @beats.last() is some(last) {
+    if last == now { return }
+    @interval = heard_interval(@interval, now - last)
+  }
+
+  @beats.push(now)
+}
+
+// The crew hears through the wobble of a human hand, but takes a large change at its word.
+fn heard_interval(before: Interval?, gap: Duration) -> Interval? {
+  if before is some(usual) and (gap - usual).abs() < usual / 5 {
+    Interval.of((usual * 2 + gap) / 3)
+  } else {
+    Interval.of(gap)
+  }
+}
+
+// Returns none until two beats have set a rhythm, and again once the drum has fallen silent.
+pub fn Drum.cue(self, now: Duration) -> Cue? {
+  interval = try @interval
+  since_beat = now - try @beats.last()
+  if since_beat >= max(interval * 2, shortest_echo) { return none }
+
+  Cue { tempo: 1m * per_minute / interval, phase: (since_beat * cycle / interval).floor_mod(cycle) }
+}

@@ -1,0 +1,24 @@
+fn played(beats_ms: [Int]) -> Drum {
+  var drum = Drum.new()
+  for ms in beats_ms { drum.strike(Duration.from_ms(ms)) }
+  drum
+}
+
+test "two beats set the tempo, and the phase runs on from the last one" {
+  expect played([0]).cue(100ms) is none
+  expect played([0, 500]).cue(500ms) == Cue { tempo: 120 * per_minute, phase: 0 }
+  expect played([0, 500]).cue(750ms) == Cue { tempo: 120 * per_minute, phase: cycle / 2 }
+}
+
+test "a wobble is smoothed, and a large change is heard at once" {
+  expect played([0, 580, 1220]).cue(1220ms)?.tempo == 100 * per_minute
+  expect played([0, 500, 1500]).cue(1500ms)?.tempo == 60 * per_minute
+}
+
+test "the rhythm carries over one missed beat, and then fades" {
+  expect played([0, 500]).cue(1499ms) is not none
+  expect played([0, 500]).cue(1500ms) is none
+  expect played([0, 500, 2501]).cue(2501ms) is none
+}
+
+test "two taps at once are one beat" { expect played([0, 500, 500]) == played([0, 500]) }
