@@ -4,15 +4,36 @@
 // bench, and `n - 2` sits in front of them.
 import arrays
 import ./drum { Cue }
-import ./paddler { Paddler }
+import ./paddler { Fluster, Paddler, Temperament, full_fluster }
 import ./units { cycle, lag, per_minute }
 
 pub const benches = 10
 pub const crew_size = 2 * benches
 
-// In strokes a minute. They're the same in every race, so that the ghost had the same crew.
-const natural_paces: [Int; crew_size] = [
-  63, 66, 58, 61, 67, 64, 60, 55, 65, 68, 56, 59, 62, 54, 66, 60, 53, 57, 61, 55,
+// Each paddler's natural pace, in strokes a minute, and hesitation. They're the same in every race,
+// so that the ghost had the same crew. Neighbors hesitate by different amounts, which is what makes
+// their blades clash.
+const roster: [(Int, Int); crew_size] = [
+  (63, 30),
+  (66, 12),
+  (58, 8),
+  (61, 38),
+  (67, 42),
+  (64, 20),
+  (60, 16),
+  (55, 46),
+  (65, 36),
+  (68, 6),
+  (56, 10),
+  (59, 28),
+  (62, 48),
+  (54, 14),
+  (66, 22),
+  (60, 40),
+  (53, 4),
+  (57, 32),
+  (61, 44),
+  (55, 18),
 ]
 
 const average_pace = 60 * per_minute
@@ -25,27 +46,73 @@ const pull_from_ahead = 6 * per_minute
 const pull_from_beside = 3 * per_minute
 const pull_from_behind = 3 * per_minute / 2
 
-pub type Crew { pub readonly paddlers: [Paddler; crew_size] }
+// The crew is always ready for an easy tempo. It can be coaxed toward the sprint tempo, but more
+// and more slowly as it gets near.
+pub const easy_tempo = 80 * per_minute
+const sprint_tempo = 150 * per_minute
+const ticks_to_warm_up = 2200
+const cooling_per_tick = 15
+
+// A calm crew gets ready for this much more than the drum is asking.
+const headroom = 4 * per_minute
+
+// A drum that's this far past what the crew is ready for begins to alarm it, and then panics it.
+const alarming_rush = 9 * per_minute
+const panicking_rush = 22 * per_minute
+
+// `ready_tempo` is the fastest tempo that the crew can keep up with just now.
+pub type Crew {
+  pub readonly paddlers: [Paddler; crew_size],
+  pub readonly ready_tempo: Int = easy_tempo,
+}
+  claim easy_tempo <= @ready_tempo <= sprint_tempo
 
 pub fn Crew.new() -> Crew {
-  Crew { paddlers: arrays.map(natural_paces, pace => Paddler.new(pace * per_minute)) }
+  Crew {
+    paddlers: arrays.map(roster, ((pace, hesitation)) => {
+      Paddler.new(Temperament { natural_pace: pace * per_minute, hesitation })
+    }),
+  }
 }
 
 // Moves on by a tick. `cue` is from the start of that tick, and is none while the drum is silent.
 pub fn Crew.step(edit self, cue: Cue?) {
+  rush = @rush(cue)
+
   // Everyone reacts to where the others were, so that the order of the loop doesn't matter.
   before = @paddlers
   for n in 0..crew_size {
     me = before[n]
-    var wanted_pace = me.natural_pace, tug = neighbors_tug(before, n)
+    var wanted_pace = me.temperament.natural_pace, tug = neighbors_tug(before, n)
     if cue is some(heard) {
       // Even to a drum, the eager push a little and the slow drag.
-      wanted_pace = heard.tempo + (me.natural_pace - average_pace) / 3
+      leaning = (me.temperament.natural_pace - average_pace) / 3
+      wanted_pace = min(heard.tempo, @ready_tempo) + leaning
       tug += drum_tug(lag(me.phase, heard.phase), n / 2)
     }
 
-    @paddlers[n].step(wanted_pace, tug)
+    // A rush reaches the bow first and is passed back bench by bench. Calm reaches all at once.
+    alarm = if before.get(n - 2) is some(ahead) { min(rush, ahead.fluster) } else { rush }
+    @paddlers[n].step(wanted_pace, tug, alarm)
   }
+
+  is_coaxed =
+    cue is some(heard) and heard.tempo + headroom > @ready_tempo and rush < full_fluster / 2
+  @ready_tempo = if is_coaxed {
+    @ready_tempo + (sprint_tempo - @ready_tempo) / ticks_to_warm_up
+  } else {
+    max(@ready_tempo - cooling_per_tick, easy_tempo)
+  }
+}
+
+// How much the drum alarms the crew. A mashed or held key is just a very bad rush.
+pub fn Crew.rush(self, cue: Cue?) -> Fluster {
+  // Easy drumming never alarms the crew, whatever has gone before.
+  claim if cue is some(heard) and heard.tempo <= easy_tempo { result == 0 }
+
+  heard = cue else return 0
+  excess = (heard.tempo - @ready_tempo).clamp(alarming_rush, panicking_rush)
+  (excess - alarming_rush) * full_fluster / (panicking_rush - alarming_rush)
 }
 
 // The drum pulls at full strength on anyone who's a sixth of a stroke out or more, so nobody can

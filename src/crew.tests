@@ -36,8 +36,8 @@ test "the crew falls in with a steady drum" {
 test "to a steady drum, the most eager paddler leads and the slowest trails" {
   var practice = Practice {}
   practice.play(60, 10s)
-  expect natural_paces[9] == 68 and practice.lags()[9] < 0
-  expect natural_paces[16] == 53 and practice.lags()[16] > 0
+  expect roster[9].0 == 68 and practice.lags()[9] < 0
+  expect roster[16].0 == 53 and practice.lags()[16] > 0
 }
 
 test "with no drum, the crew drifts apart" {
@@ -48,8 +48,97 @@ test "with no drum, the crew drifts apart" {
 
 test "a paddler is drawn toward each neighbor, and toward nobody else" {
   leader = each(0..crew_size)
-  var paddlers = [Paddler.new(average_pace); crew_size]
-  for _ in 0..10 { paddlers[leader].step(average_pace, 0) }
+  var paddlers = Crew.new().paddlers
+  for _ in 0..10 { paddlers[leader].step(average_pace, 0, 0) }
   tug = neighbors_tug(paddlers, 8)
   expect tug.sign() == if leader == 8 { -1 } else if leader is 6 | 9 | 10 { 1 } else { 0 }
+}
+
+// Raises the tempo by `rise` beats a minute each second, and returns the worst lag on the way.
+fn Practice.build_up(edit self, from: Int, to: Int, rise: Int) -> Int {
+  var worst = 0
+  for tempo in from..=to by rise {
+    @play(tempo, 1s)
+    for behind in @lags() { worst = max(worst, behind.abs()) }
+  }
+
+  worst
+}
+
+test "the crew comes with a tempo that rises gently" {
+  var practice = Practice {}
+  practice.play(80, 4s)
+  expect practice.build_up(80, 125, 1) <= 6
+  expect practice.crew.togetherness() >= 90
+}
+
+test "the same tempo scatters a crew that's rushed to it" {
+  var practice = Practice {}
+  practice.play(80, 4s)
+  _ = practice.build_up(80, 125, 9)
+  practice.play(125, 2s)
+  expect practice.crew.togetherness() < 30
+}
+
+test "a rush flusters the bow first, and then each bench in turn" {
+  var practice = Practice {}, flustered_benches = List<Int>()
+  practice.play(80, 4s)
+  for _ in 0..8 {
+    practice.play(120, 500ms)
+    paddlers = practice.crew.paddlers
+    for n in 2..crew_size { expect paddlers[n].fluster <= paddlers[n - 2].fluster }
+    flustered_benches.push(paddlers.count(each => each.fluster > full_fluster / 2) / 2)
+  }
+
+  expect flustered_benches.is_sorted() and flustered_benches.last() == benches
+  expect flustered_benches.count(count => 0 < count < benches) >= 3
+}
+
+test "waiting doesn't get a rushed crew ready" {
+  var practice = Practice {}
+  practice.play(each(110, 150, 1500), 30s)
+  expect practice.crew.ready_tempo == easy_tempo
+}
+
+type Tempo = Int where 20 <= it <= 2000
+type Seconds = Int where 1 <= it <= 6
+type Percent = Int where 0 <= it <= 100
+type Spell = play(Tempo, Seconds) | coax(Seconds) | rest(Seconds)
+
+// Expects five seconds of steady drumming to bring everyone within a twentieth of a stroke.
+fn Practice.expect_recovery(edit self, tempo: Int) {
+  @play(tempo, 5s)
+  expect @lags().all(behind => behind.abs() <= 5)
+  expect @crew.togetherness() >= 85
+}
+
+test "whatever was played, any tempo that the crew is ready for brings it back" (
+  spells: [Spell; 5],
+  effort: Percent,
+) {
+  var practice = Practice {}
+  for spell in spells {
+    match spell {
+      :play(tempo, seconds) => practice.play(tempo, 1s * seconds)
+      :coax(seconds) => for _ in 0..seconds * 2 {
+        practice.play(practice.crew.ready_tempo / per_minute, 1s)
+      }
+      :rest(seconds) => practice.rest(1s * seconds)
+    }
+  }
+
+  practice.expect_recovery(45 + (practice.crew.ready_tempo / per_minute - 45) * effort / 100)
+}
+
+// A twist of 50 puts every bench half a stroke from the next, and one of 10 is a wave that's as
+// long as the boat. Those are where neighbors could hold each other out of time.
+test "easy drumming undoes any wave in the crew" {
+  twist = each(5, 10, 20, 25, 33, 50, 75, 90)
+  var practice = Practice {}
+  for n, edit member in practice.crew.paddlers {
+    place = (n / 2 * twist + n % 2 * 50) % 100
+    while member.phase * 100 / cycle != place { member.step(50 * per_minute, 0, 0) }
+  }
+
+  practice.expect_recovery(each(45, 60, 80))
 }

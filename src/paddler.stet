@@ -8,23 +8,41 @@ const fastest_rate = 200 * per_minute
 // A paddler takes about this many ticks to settle into a new pace.
 const ticks_to_settle = 50
 
+// Fluster comes and goes over about this many ticks. It sets how fast a ripple runs down the boat.
+const ticks_to_fluster = 20
+
+pub const full_fluster = 10_000
+
+// How far a paddler has lost the plot, from calm to `full_fluster`.
+pub type Fluster = Int where 0 <= it <= full_fluster
+
+// What sets a paddler apart. `hesitation` is the percentage of their pace that fluster can cost.
+pub data Temperament { natural_pace: Int, hesitation: Int }
+
 // How fast a paddle is moving through its stroke.
 pub type Rate = Int where slowest_rate <= it <= fastest_rate
 
 pub type Paddler {
-  pub readonly natural_pace: Int,
+  pub readonly temperament: Temperament,
   pace: Int,
+  pub readonly fluster: Fluster = 0,
   pub readonly rate: Rate = slowest_rate,
   pub readonly phase: Phase = cycle - 1,
 }
 
 // A new paddler is reaching forward, about to catch.
-pub fn Paddler.new(natural_pace: Int) -> Paddler { Paddler { natural_pace, pace: natural_pace } }
+pub fn Paddler.new(temperament: Temperament) -> Paddler {
+  Paddler { temperament, pace: temperament.natural_pace }
+}
 
 // Moves on by a tick. The paddler settles toward `wanted_pace`, and `tug` hurries them or holds
-// them back for this tick alone.
-pub fn Paddler.step(edit self, wanted_pace: Int, tug: Int) {
+// them back for this tick alone. As `alarm` flusters them, they hesitate and stop heeding the tug.
+pub fn Paddler.step(edit self, wanted_pace: Int, tug: Int, alarm: Fluster) {
   @pace += (wanted_pace - @pace) / ticks_to_settle
-  @rate = (@pace + tug).clamp(slowest_rate, fastest_rate)
+  @fluster = (@fluster * (ticks_to_fluster - 1) + alarm) / ticks_to_fluster
+
+  held_back = @pace * @temperament.hesitation / 100 * @fluster / full_fluster
+  heeded_tug = tug * (full_fluster - @fluster) / full_fluster
+  @rate = (@pace - held_back + heeded_tug).clamp(slowest_rate, fastest_rate)
   @phase = (@phase + @rate) % cycle
 }
