@@ -75,8 +75,8 @@ pub fn Crew.new() -> Crew {
   }
 }
 
-// Moves on by a tick. `cue` is from the start of that tick, and is none while the drum is silent.
-pub fn Crew.step(edit self, cue: Cue?) {
+// Moves on by the tick that ends `now`. `cue` is from its start, and is none if the drum is silent.
+pub fn Crew.step(edit self, cue: Cue?, now: Duration) {
   rush = @rush(cue)
 
   // Everyone reacts to where the others were, so that the order of the loop doesn't matter.
@@ -93,7 +93,7 @@ pub fn Crew.step(edit self, cue: Cue?) {
 
     // A rush reaches the bow first and is passed back bench by bench. Calm reaches all at once.
     alarm = if before.get(n - 2) is some(ahead) { min(rush, ahead.fluster) } else { rush }
-    @paddlers[n].step(wanted_pace, tug, alarm)
+    @paddlers[n].step(wanted_pace, tug, alarm, now)
   }
 
   is_coaxed =

@@ -1,4 +1,5 @@
 import ./drum { Drum }
+import ./timing { Timing }
 import ./units { tick }
 
 // A crew and its drum, with no boat.
@@ -6,7 +7,7 @@ type Practice { crew: Crew = Crew.new(), drum: Drum = Drum.new(), now: Duration 
 
 fn Practice.rest(edit self, time: Duration) {
   for _ in 0..time / tick {
-    @crew.step(@drum.cue(@now))
+    @crew.step(@drum.cue(@now), @now + tick)
     @now += tick
   }
 }
@@ -49,7 +50,7 @@ test "with no drum, the crew drifts apart" {
 test "a paddler is drawn toward each neighbor, and toward nobody else" {
   leader = each(0..crew_size)
   var paddlers = Crew.new().paddlers
-  for _ in 0..10 { paddlers[leader].step(average_pace, 0, 0) }
+  for _ in 0..10 { paddlers[leader].step(average_pace, 0, 0, 0s) }
   tug = neighbors_tug(paddlers, 8)
   expect tug.sign() == if leader == 8 { -1 } else if leader is 6 | 9 | 10 { 1 } else { 0 }
 }
@@ -137,8 +138,31 @@ test "easy drumming undoes any wave in the crew" {
   var practice = Practice {}
   for n, edit member in practice.crew.paddlers {
     place = (n / 2 * twist + n % 2 * 50) % 100
-    while member.phase * 100 / cycle != place { member.step(50 * per_minute, 0, 0) }
+    while member.phase * 100 / cycle != place { member.step(50 * per_minute, 0, 0, 0s) }
   }
 
   practice.expect_recovery(each(45, 60, 80))
+}
+
+fn Practice.count(self, timing: Timing) -> Int {
+  @crew.paddlers.count(each => each.timing(@drum.beats, @now) == timing)
+}
+
+test "a crew that's settled is on time, and a change of tempo leaves it late or early" {
+  var practice = Practice {}
+  practice.play(80, 6s)
+  expect practice.count(:on_time) == crew_size
+
+  var hurried = copy practice, slowed = copy practice
+  hurried.play(100, 1800ms)
+  expect hurried.count(:late) >= 15 and hurried.count(:early) == 0
+  slowed.play(60, 1500ms)
+  expect slowed.count(:early) >= 15 and slowed.count(:late) == 0
+}
+
+test "the marks go away when the drum stops" {
+  var practice = Practice {}
+  practice.play(130, 5s)
+  practice.rest(5s)
+  expect practice.crew.paddlers.all(each => each.timing(practice.drum.beats, practice.now) is none)
 }

@@ -1,4 +1,5 @@
 // One paddler: where they are in the stroke, and the pace that they've settled into.
+import ./timing { Timing, judge }
 import ./units { Phase, cycle, per_minute }
 
 // However hard they're tugged, nobody stops, goes backward or thrashes.
@@ -28,6 +29,9 @@ pub type Paddler {
   pub readonly fluster: Fluster = 0,
   pub readonly rate: Rate = slowest_rate,
   pub readonly phase: Phase = cycle - 1,
+  // The times of the paddler's last two catches.
+  pub readonly last_catch: Duration? = none,
+  pub readonly catch_before: Duration? = none,
 }
 
 // A new paddler is reaching forward, about to catch.
@@ -35,14 +39,33 @@ pub fn Paddler.new(temperament: Temperament) -> Paddler {
   Paddler { temperament, pace: temperament.natural_pace }
 }
 
-// Moves on by a tick. The paddler settles toward `wanted_pace`, and `tug` hurries them or holds
-// them back for this tick alone. As `alarm` flusters them, they hesitate and stop heeding the tug.
-pub fn Paddler.step(edit self, wanted_pace: Int, tug: Int, alarm: Fluster) {
+// Moves on by the tick that ends `now`. The paddler settles toward `wanted_pace`, and `tug` hurries
+// them or holds them back for this tick alone. As `alarm` flusters them, they hesitate and stop
+// heeding the tug.
+pub fn Paddler.step(edit self, wanted_pace: Int, tug: Int, alarm: Fluster, now: Duration) {
+  // A catch is recorded exactly when the paddle starts a new stroke.
+  claim if @phase < old @phase {
+    @last_catch == now and @catch_before == old @last_catch
+  } else {
+    @last_catch == old @last_catch and @catch_before == old @catch_before
+  }
+
   @pace += (wanted_pace - @pace) / ticks_to_settle
   @fluster = (@fluster * (ticks_to_fluster - 1) + alarm) / ticks_to_fluster
 
   held_back = @pace * @temperament.hesitation / 100 * @fluster / full_fluster
   heeded_tug = tug * (full_fluster - @fluster) / full_fluster
   @rate = (@pace - held_back + heeded_tug).clamp(slowest_rate, fastest_rate)
+  if @phase + @rate >= cycle { (@catch_before, @last_catch) = (@last_catch, now) }
   @phase = (@phase + @rate) % cycle
+}
+
+// The verdict on the paddler's last stroke, or on the one before while that's still undecided.
+pub fn Paddler.timing(self, beats: [Duration], now: Duration) -> Timing? {
+  claim if result is not none {
+    (@last_catch is some(last) and result == judge(last, beats, now))
+      or (@catch_before is some(before) and result == judge(before, beats, now))
+  }
+
+  judge(try @last_catch, beats, now) else judge(try @catch_before, beats, now)
 }

@@ -1,0 +1,39 @@
+// Judges a stroke against the beats that were really played, and never against a predicted one.
+
+// A catch that's this close to a beat is on time.
+const tolerance = 60ms
+
+pub type Timing = early | on_time | late
+
+// No beat is nearer to the catch than `gap`, including any beat that's played from now on.
+spec fn is_nearest(gap: Duration, beats: [Duration], caught_at: Duration, now: Duration) -> Bool {
+  gap <= now - caught_at and every beat in beats { gap <= (caught_at - beat).abs() }
+}
+
+// Judges a catch by the beat that's nearest to it. Returns none while a beat that's still to come
+// could turn out nearer, since a stroke that looks late for one beat may be early for the next.
+pub fn judge(caught_at: Duration, beats: [Duration], now: Duration) -> Timing? {
+  claim if result is some(:late) {
+    any beat in beats {
+      caught_at - beat > 60ms and is_nearest(caught_at - beat, beats, caught_at, now)
+    }
+  }
+
+  claim if result is some(:early) {
+    any beat in beats {
+      beat - caught_at > 60ms and is_nearest(beat - caught_at, beats, caught_at, now)
+    }
+  }
+
+  // Nobody is blamed for a stroke that was on a beat, and nobody is let off once it's certain.
+  claim (result is some(:on_time)) == any beat in beats { (caught_at - beat).abs() <= 60ms }
+  claim if result is none {
+    every beat in beats { (caught_at - beat).abs() > now - caught_at }
+  }
+
+  nearest = try beats.min_by(beat => (caught_at - beat).abs())
+  gap = (caught_at - nearest).abs()
+  if gap <= tolerance { return :on_time }
+  if gap > now - caught_at { return none }
+  if caught_at > nearest { :late } else { :early }
+}
