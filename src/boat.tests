@@ -1,0 +1,29 @@
+import ./units { cycle }
+
+// Returns the meters covered in a minute at `pace` strokes a minute. Each blade is `stagger`
+// hundredths of a stroke ahead of the one before.
+fn meters(pace: Int, stagger: Int = 0, clashing: Int = 0) -> Int {
+  var boat = Boat.new(), blades = [Blade { phase: 0, rate: pace * per_minute }; crew_size]
+  for count in 0..1m / tick {
+    for n, edit each in blades {
+      each.phase = (count * each.rate + n * stagger * cycle / 100) % cycle
+      each.is_clashing = n < clashing
+    }
+
+    boat.step(blades)
+  }
+
+  boat.distance / meter
+}
+
+test "faster strokes make a faster boat" { expect meters(60) < meters(80) < meters(120) }
+
+test "a crew that's together beats a ragged one that's a third faster, even with no clashes" {
+  pace = each(60, 90, 120)
+  expect meters(pace) > meters(pace * 4 / 3, stagger: each(5, 15, 35))
+}
+
+test "clashes cost speed, and a crew that only clashes goes nowhere" {
+  expect meters(80, clashing: 2) < meters(80)
+  expect meters(80, clashing: crew_size) == 0
+}
