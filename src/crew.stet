@@ -97,7 +97,7 @@ pub fn Crew.step(edit self, cue: Cue?, now: Duration) {
   }
 
   is_coaxed =
-    cue is some(heard) and heard.tempo + headroom > @ready_tempo and rush < full_fluster / 2
+    cue is some(heard) and heard.tempo + headroom > @ready_tempo and rush < full_fluster / 4
   @ready_tempo = if is_coaxed {
     @ready_tempo + (sprint_tempo - @ready_tempo) / ticks_to_warm_up
   } else {
