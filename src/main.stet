@@ -6,7 +6,7 @@ import io
 import screen_io { ScreenIo }
 import terminal
 import extra/term_ui as ui
-import ./drum { Drum }
+import ./game { Game }
 import ./view
 
 // Dragon Boat Drummer: tap Space to beat time for twenty paddlers.
@@ -16,9 +16,9 @@ data Options is cli.Cli {}
 const time_to_stop = 5s
 
 // Takes over the terminal, runs the view until it ends, and then puts the terminal back.
-fn run_on_screen(edit drum: Drum) -> ui.Ending {
+fn run_on_screen(edit game: Game) -> ui.Ending {
   (ending, received) = terminal.full_screen(time_to_stop, screen => with ScreenIo = screen.io() {
-    ui.run(edit drum, (edit draft, edit provider) => with ui.View = edit provider {
+    ui.run(edit game, (edit draft, edit provider) => with ui.View = edit provider {
       view.show(edit draft)
     })
   })
@@ -30,8 +30,8 @@ fn run_on_screen(edit drum: Drum) -> ui.Ending {
 
 fn main() -> u8 {
   _ = cli.read<Options>("dragonboat") catch e { return cli.report(e) }
-  var drum = Drum.new()
-  ending = run_on_screen(edit drum) catch e {
+  var game = Game.new()
+  ending = run_on_screen(edit game) catch e {
     return io.report(1, "dragonboat: can't use the terminal: {e}")
   }
 

@@ -1,17 +1,25 @@
 // What the screen shows, and what each key does.
 import extra/term_ui as ui
-import ./drum { Drum }
+import ./boat { meter }
+import ./game { Game }
 import ./units { per_minute }
 
 const frame_time = 25ms
 
 // This runs again after every key or timer, so the state only changes inside a handler.
-pub fn show(edit drum: Drum) {
-  _ = ui.every("frame", frame_time)
-  if ui.is_pressed(:char(' '), help: "drum") { drum.strike(ui.elapsed()) }
+pub fn show(edit game: Game) {
+  if ui.every("frame", frame_time) { game.catch_up(ui.elapsed()) }
+  if ui.is_pressed(:char(' '), help: "drum") {
+    // A beat is timed by its key, and not by the last frame.
+    game.catch_up(ui.elapsed())
+    game.beat()
+  }
+
+  if ui.is_pressed(:char('r'), help: "restart") { game.restart() }
   if ui.is_pressed(:char('q'), help: "quit") { ui.quit() }
 
-  cue = drum.cue(ui.elapsed())
+  cue = game.race.cue()
   ui.label(if cue is some(heard) { "Drum {heard.tempo / per_minute}/min" } else { "Drum silent" })
+  ui.label("{game.race.boat.distance / meter} m")
   ui.key_help()
 }
