@@ -2,12 +2,13 @@
 import extra/term_ui as ui
 import ./boat { meter }
 import ./game { Game }
+import ./scene
 import ./units { per_minute }
 
 const frame_time = 25ms
 
 // This runs again after every key or timer, so the state only changes inside a handler.
-pub fn show(edit game: Game) {
+pub fn show(edit game: Game, has_color: Bool) {
   if ui.every("frame", frame_time) { game.catch_up(ui.elapsed()) }
   if ui.is_pressed(:char(' '), help: "drum") {
     // A beat is timed by its key, and not by the last frame.
@@ -21,5 +22,6 @@ pub fn show(edit game: Game) {
   cue = game.race.cue()
   ui.label(if cue is some(heard) { "Drum {heard.tempo / per_minute}/min" } else { "Drum silent" })
   ui.label("{game.race.boat.distance / meter} m")
+  ui.canvas((edit frame) => scene.paint(edit frame, game, has_color))
   ui.key_help()
 }

@@ -5,7 +5,8 @@ test "the screen shows the tempo that's tapped" {
   for _ in 0..2 {
     session.advance(750ms)
     session.send_keys(" ")
-    frame = session.render((edit provider) => with ui.View = edit provider { show(edit game) })
+    frame =
+      session.render((edit provider) => with ui.View = edit provider { show(edit game, true) })
     screen = frame.text()
   }
 

@@ -1,0 +1,85 @@
+// A picture of square pixels, which are shown two to a terminal cell by half blocks.
+import extra/tui { Color, Frame, Style }
+
+// `shade` is one of the terminal's 256 colors. With no colors, only the solid inks are shown.
+pub table Ink | shade: u8 | is_solid: Bool {
+  water       | 24        | false
+  shallows    | 30        | false
+  ripple      | 31        | false
+  glint       | 74        | true
+  foam        | 153       | false
+  sand        | 143       | true
+  grass       | 64        | true
+  bush        | 22        | true
+  white       | 231       | true
+  black       | 16        | false
+  buoy        | 209       | true
+}
+
+pub fn Ink.color(self) -> Color { :numbered(@shade) }
+
+// Text that's centered on a pixel.
+type Label { x: Int, y: Int, text: Text, style: Style }
+
+pub type Picture {
+  pub readonly width: Size,
+  pub readonly height: Size,
+  pixels: List<Ink>,
+  labels: List<Label> = [],
+}
+
+pub fn Picture.new(width: Size, height: Size, ink: Ink) -> Picture {
+  Picture { width, height, pixels: List.filled(width * height, ink) }
+}
+
+pub fn Picture.at(self, x: Int, y: Int) -> Ink {
+  require 0 <= x < @width and 0 <= y < @height
+
+  @pixels[y * @width + x]
+}
+
+// Whatever falls outside the picture is clipped.
+pub fn Picture.plot(edit self, x: Int, y: Int, ink: Ink) {
+  if 0 <= x < @width and 0 <= y < @height { @pixels[y * @width + x] = ink }
+}
+
+pub fn Picture.fill(edit self, left: Int, top: Int, width: Int, height: Int, ink: Ink) {
+  for y in top..top + height {
+    for x in left..left + width { @plot(x, y, ink) }
+  }
+}
+
+pub fn Picture.label(edit self, x: Int, y: Int, text: Str, style: Style) {
+  @labels.push(Label { x, y, text, style })
+}
+
+// Draws the picture from the frame's top left, with each pixel `zoom` columns wide.
+pub fn Picture.paint(self, edit frame: Frame, zoom: Int, has_color: Bool) {
+  require zoom >= 1
+
+  for row in 0..@height * zoom / 2 {
+    for column in 0..@width * zoom {
+      upper = @at(column / zoom, 2 * row / zoom)
+      lower = @at(column / zoom, (2 * row + 1) / zoom)
+      if not has_color {
+        frame.put(column, row, block(upper.is_solid, lower.is_solid), Style {})
+      } else if upper == lower {
+        frame.put(column, row, " ", Style { background: lower.color() })
+      } else {
+        frame.put(column, row, "▀", Style { color: upper.color(), background: lower.color() })
+      }
+    }
+  }
+
+  for label in @labels {
+    column = label.x * zoom + zoom / 2 - label.text.char_count() / 2
+    frame.put(column, (label.y * zoom + zoom / 2).floor_div(2), label.text, label.style)
+  }
+}
+
+table block(upper: Bool, lower: Bool) -> Str {
+  true  | true  => "█"
+  true  | false => "▀"
+  false | true  => "▄"
+  false | false => " "
+}
