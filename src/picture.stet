@@ -14,6 +14,19 @@ pub table Ink | shade: u8 | is_solid: Bool {
   white       | 231       | true
   black       | 16        | false
   buoy        | 209       | true
+  hull        | 160       | true
+  gold        | 220       | true
+  deck        | 52        | false
+  dragon      | 41        | true
+  drum        | 173       | false
+  jersey      | 252       | true
+  shaft       | 179       | true
+  blade       | 231       | true
+  spark       | 226       | true
+  early       | 51        | true
+  late        | 208       | true
+  ghost       | 67        | true
+  pale_ghost  | 110       | true
 }
 
 pub fn Ink.color(self) -> Color { :numbered(@shade) }

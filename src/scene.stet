@@ -1,14 +1,17 @@
 // The view from above, which follows the player's boat down the river.
 import extra/tui { Frame }
+import ./boat_art { Brush, boat_length, flash_time }
 import ./game { Game }
 import ./picture { Picture }
+import ./race { Race }
 import ./river
 
 // The size in pixels that has room for both lanes and a whole boat.
 const full_width = 80
 const full_height = 42
 
-const boat_length = 68
+// Before the start, the drum blinks at a good tempo to begin with.
+const opening_interval = 800ms
 
 // A large terminal gets larger pixels.
 pub fn paint(edit frame: Frame, game: Game, has_color: Bool) {
@@ -20,11 +23,30 @@ pub fn paint(edit frame: Frame, game: Game, has_color: Bool) {
 fn draw(game: Game, width: Size, height: Size) -> Picture {
   var picture = Picture.new(width, height, :water)
 
-  // If there's no room for both lanes, the player's stays in sight. Its center is on an even row,
+  // If there's no room for both lanes, the player's stays in sight. Its keel is on an odd row,
   // so that each paddler fills whole cells.
-  lane = min(height / 2 + 9, max(height - 10, height / 2)) / 2 * 2
+  lane = min(height / 2 + 8, max(height - 10, height / 2)) / 2 * 2 + 1
   nose = min((width + boat_length) / 2, width)
   left = river.to_pixels(game.race.boat.distance) - nose
   river.draw(edit picture, left, lane - 10, game.clock)
+
+  if game.ghost is some(ghost) {
+    ghost_nose = river.to_pixels(ghost.replay.boat.distance) - left
+    brush = Brush { nose: ghost_nose, keel: lane - 18, is_ghost: true }
+    boat_art.draw(edit picture, brush, ghost.replay, is_flashing(ghost.replay))
+  }
+
+  is_blinking =
+    game.stage() == :ready and game.clock - game.clock.round_down(opening_interval) < flash_time
+  boat_art.draw(
+    edit picture,
+    Brush { nose, keel: lane },
+    game.race,
+    is_blinking or is_flashing(game.race),
+  )
   picture
+}
+
+fn is_flashing(race: Race) -> Bool {
+  race.drum.beats.last() is some(beat) and race.now - beat < flash_time
 }

@@ -1,0 +1,94 @@
+import ./blade { blades_of }
+import ./units { tick }
+
+fn Game.play(edit self, interval: Duration, time: Duration, watch: fn(Game)) {
+  for count in 0..time / tick {
+    if count % (interval / tick) == 0 { @beat() }
+    @catch_up(@clock + tick)
+    watch(self)
+  }
+}
+
+fn screen(game: Game, size: (Int, Int), has_color: Bool = true) -> Frame {
+  var frame = Frame.new(size)
+  paint(edit frame, game, has_color)
+  frame
+}
+
+// At 80 by 42, the player's keel is above row 29, and the bow paddlers sit in column 53.
+fn seat_column(n: Int) -> Int { 53 - n / 2 * 4 }
+
+test "a blade is shown deep in the water exactly when it's pulling" {
+  var game = Game.new()
+  game.play(each(750ms, 500ms), 4s, seen => {
+    picture = draw(seen, 80, 42)
+    blades = blades_of(seen.race.crew)
+    for side, row in [20, 37] {
+      var shown = 0, pulling = 0
+      for x in 0..70 {
+        if picture.at(x, row) == :blade { shown += 1 }
+      }
+
+      for n in side..20 by 2 {
+        if blades[n].is_pulling() { pulling += 1 }
+      }
+
+      expect shown == pulling
+    }
+  })
+}
+
+// This watches the paddles itself, and keeps its own list of the beats.
+test "a letter on a paddler agrees with when their blade was seen to enter the water" {
+  var game = Game.new(), beats = List<Duration>(), letters = 0
+  var catches = List.filled(20, List<Duration>()), was_in = [false; 20]
+  for gap in [75, 75, 75, 75, 62, 60, 55, 50, 50, 45, 12, 9, 110, 100, 100, 130, 75, 75, 75] {
+    beats.push(game.clock)
+    game.play(tick * gap, tick * gap, seen => {
+      lines = screen(seen, (80, 21)).text().lines().map(line => line.char_list())
+      for n, blade in blades_of(seen.race.crew) {
+        if blade.is_in_water() and not was_in[n] { catches[n].push(seen.clock) }
+        was_in[n] = blade.is_in_water()
+
+        letter = lines[if n % 2 == 0 { 13 } else { 15 }][seat_column(n)]
+        if letter is not ('E' | 'L') { continue }
+        letters += 1
+        expect catches[n].last_items(2).any(at => {
+          nearest = beats.min_by(beat => (at - beat).abs()) else panic("there's no beat")
+          if letter == 'L' { at - nearest > 60ms } else { nearest - at > 60ms }
+        })
+      }
+    })
+  }
+
+  expect letters > 1000
+}
+
+test "clashes are shown, with or without colors" {
+  has_color = each(true, false)
+  var game = Game.new()
+  game.play(750ms, 6s, _ => {})
+  expect not screen(game, (80, 21), has_color).text().contains("*")
+  game.play(400ms, 6s, _ => {})
+  expect screen(game, (80, 21), has_color).text().contains("*")
+}
+
+// The column of the frontmost pixel of the ghost.
+fn ghost_nose(game: Game) -> Int? {
+  picture = draw(game, 80, 42)
+  for x in reverse 0..80 {
+    if picture.at(x, 11) == :ghost { return x }
+  }
+
+  none
+}
+
+test "the ghost starts level, and drops back if the player is faster" {
+  var game = Game.new()
+  game.play(800ms, 90s, _ => {})
+  expect ghost_nose(game) is none
+  game.restart()
+  expect ghost_nose(game) == 73
+  game.play(700ms, 15s, _ => {})
+  expect ghost_nose(game) is some(x) and 30 < x < 65
+}
