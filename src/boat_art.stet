@@ -1,5 +1,4 @@
 // A dragon boat from above, heading right, with its crew.
-import extra/tui { Style }
 import ./blade { Blade, blades_of, full_reach }
 import ./boat { meter }
 import ./crew { benches }
@@ -99,11 +98,7 @@ pub fn draw(edit picture: Picture, brush: Brush, race: Race, is_drum_lit: Bool) 
   // From the stern, so that the foam in front of one blade doesn't hide the next.
   for n, blade in reverse blades_of(race.crew) {
     side: Side = if n % 2 == 0 { :left } else { :right }
-    timing = if brush.is_ghost {
-      none
-    } else {
-      race.crew.paddlers[n].timing(race.drum.beats, race.now)
-    }
+    timing = if brush.is_ghost { none } else { race.timing(n) }
 
     draw_paddler(edit picture, brush, side, seat(n), blade, timing)
     draw_paddle(edit picture, brush, side, seat(n), blade)
@@ -177,8 +172,7 @@ fn draw_paddler(
   }
 
   if mark(timing) is some((letter, _)) {
-    style = Style { color: Ink.black.color(), background: shirt.color(), bold: true }
-    picture.label(brush.nose + x, brush.row(side, 1), letter, style)
+    picture.label(brush.nose + x, brush.row(side, 1), letter, shirt.as_badge())
   } else {
     // The head rocks with the stroke.
     brush.plot(edit picture, side, x + scaled_reach(blade, 1, 1), 2, :black)
@@ -205,8 +199,7 @@ fn draw_paddle(edit picture: Picture, brush: Brush, side: Side, x: Int, blade: B
     brush.plot(edit picture, side, along, out, ink)
     if is_blade and blade.is_pulling() { brush.plot(edit picture, side, along + 1, out, :foam) }
     if part == length and blade.is_clashing and not brush.is_ghost {
-      style = Style { color: Ink.hull.color(), background: Ink.spark.color(), bold: true }
-      picture.label(brush.nose + along, brush.row(side, out), "*", style)
+      picture.label(brush.nose + along, brush.row(side, out), "*", Ink.spark.as_badge())
     }
   }
 }

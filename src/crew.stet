@@ -57,7 +57,7 @@ const cooling_per_tick = 15
 const headroom = 4 * per_minute
 
 // A drum that's this far past what the crew is ready for begins to alarm it, and then panics it.
-const alarming_rush = 9 * per_minute
+pub const alarming_rush = 9 * per_minute
 const panicking_rush = 22 * per_minute
 
 // `ready_tempo` is the fastest tempo that the crew can keep up with just now.

@@ -31,6 +31,11 @@ pub table Ink | shade: u8 | is_solid: Bool {
 
 pub fn Ink.color(self) -> Color { :numbered(@shade) }
 
+// The style of a letter that stands on this ink.
+pub fn Ink.as_badge(self) -> Style {
+  Style { color: Ink.black.color(), background: @color(), bold: true }
+}
+
 // Text that's centered on a pixel.
 type Label { x: Int, y: Int, text: Text, style: Style }
 

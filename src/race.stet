@@ -3,6 +3,7 @@ import ./blade { blades_of }
 import ./boat { Boat, meter }
 import ./crew { Crew }
 import ./drum { Cue, Drum }
+import ./timing { Timing }
 import ./units { tick }
 
 pub const course_length = 200 * meter
@@ -22,6 +23,9 @@ pub fn Race.new() -> Race { Race {} }
 pub fn Race.is_finished(self) -> Bool { @boat.distance >= course_length }
 
 pub fn Race.cue(self) -> Cue? { @drum.cue(@now) }
+
+// The mark that paddler `n` has earned, by the beats of this race.
+pub fn Race.timing(self, n: Size) -> Timing? { @crew.paddlers[n].timing(@drum.beats, @now) }
 
 pub fn Race.beat(edit self) {
   // A tap never moves the boat or a paddle by itself.

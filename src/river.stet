@@ -1,6 +1,5 @@
 // The water, its banks and the marks of the course, as they scroll past.
 import random
-import extra/tui { Style }
 import ./boat { meter }
 import ./picture { Ink, Picture }
 import ./race { course_length }
@@ -27,9 +26,13 @@ pub fn draw(edit picture: Picture, left: Int, buoy_row: Int, clock: Duration) {
   draw_line(edit picture, to_pixels(course_length) - left)
   draw_banks(edit picture, left)
 
-  style = Style { color: Ink.black.color(), background: Ink.white.color() }
   for meters in sign_spacing..course_length / meter by sign_spacing {
-    picture.label(meters * pixels_per_meter - left, picture.height - 1, " {meters} m ", style)
+    picture.label(
+      meters * pixels_per_meter - left,
+      picture.height - 1,
+      " {meters} m ",
+      Ink.white.as_badge(),
+    )
   }
 }
 

@@ -29,11 +29,11 @@ fn main() {
   :started(child) = exec.start(program, options) else panic("it didn't start")
   terminal = Exec.stream(child, :input) else panic("it has no terminal")
   var screen = tui.Pane.new(80, 24, 0)
-  wait_for(terminal, edit screen, "Drum silent")
+  wait_for(terminal, edit screen, "Tap space")
   terminal.add(" ".bytes)
   _ = tasks.sleep(700ms)
   terminal.add(" ".bytes)
-  wait_for(terminal, edit screen, "/min")
+  wait_for(terminal, edit screen, "199 m to go")
   terminal.add("q".bytes)
 
   // Read to the end, since it can't end while the terminal's buffer is full.

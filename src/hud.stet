@@ -1,0 +1,158 @@
+// The words and gauges around the river.
+import extra/tui { Frame, Run, Style }
+import ./boat { meter }
+import ./boat_art
+import ./coach { Call }
+import ./crew { alarming_rush }
+import ./game { Game }
+import ./picture { Ink }
+import ./race { course_length }
+import ./timing { Timing }
+import ./units { per_minute }
+
+// The tempo gauge starts here, and each of its cells is this much faster than the last.
+const gauge_start = 50 * per_minute
+const gauge_step = 3 * per_minute
+const gauge_cells = 36
+
+const bold = Style { bold: true }
+const dim = Style { dim: true }
+
+fn run(text: Str, style: Style = Style {}) -> Run { Run { text, style } }
+
+pub fn status(game: Game) -> List<Run> {
+  race = game.race
+  to_go = max(course_length - race.boat.distance, 0).ceil_div(meter)
+  km_per_hour = F64(race.boat.speed) * 3.6 / F64(meter)
+  together = race.crew.togetherness()
+  [
+    run(" {seconds(race.now).pad_start(8)}", bold),
+    run("  {"{to_go}".pad_start(3)} m to go  {km_per_hour.to_fixed(1).pad_start(4)} km/h"),
+    run("  Together {"{together}".pad_start(3)}%", Style {
+      color: if together >= 80 { :green } else { :red },
+    }),
+    ghost_gap(game),
+  ]
+}
+
+fn ghost_gap(game: Game) -> Run {
+  ghost = game.ghost else return run("  No ghost yet", dim)
+  if ghost.replay.is_finished() { return run("  Ghost has finished", Style { color: :red }) }
+
+  lead = game.race.boat.distance - ghost.replay.boat.distance
+  gap = (F64(lead.abs()) / F64(meter)).to_fixed(1)
+  if gap == "0.0" {
+    run("  Level with the ghost")
+  } else if lead > 0 {
+    run("  Ghost {gap} m behind", Style { color: :green })
+  } else {
+    run("  Ghost {gap} m ahead", Style { color: :red })
+  }
+}
+
+// The drum's tempo, as a needle over what the crew is ready for.
+pub fn tempo_gauge(game: Game) -> List<Run> {
+  race = game.race
+  tempo = race.cue()?.tempo
+  needle = tempo.map(it => ((it - gauge_start) / gauge_step).clamp(0, gauge_cells - 1))
+  var runs: List<Run> = [run(" Drum {tempo_text(tempo).pad_start(4)}/min ", bold)]
+  for cell in 0..gauge_cells {
+    excess = gauge_start + cell * gauge_step - race.crew.ready_tempo
+    runs.push(
+      if needle == cell {
+        run("█", bold)
+      } else if excess <= 0 {
+        run("=", Style { color: :green })
+      } else if excess < alarming_rush {
+        run("-", Style { color: :yellow })
+      } else {
+        run(".", Style { color: :red })
+      }
+    )
+  }
+
+  if game.stage() == :racing {
+    call = coach.call(race)
+    runs.push(run(" {call.words()}", Style { color: call_color(call), bold: true }))
+  }
+
+  runs
+}
+
+fn tempo_text(tempo: Size?) -> Text {
+  rounded = ((tempo else return "--") + per_minute / 2) / per_minute
+  if rounded > 999 { "999+" } else { "{rounded}" }
+}
+
+table call_color(call: Call) -> tui.Color {
+  :build or :at_the_limit => :green
+  :ease_off(_)            => :red
+  :no_beat or :falling_behind or :running_ahead or :hold_steady => :yellow
+}
+
+pub fn legend() -> List<Run> {
+  var runs: List<Run> = [
+    run(" space", bold),
+    run(" drum  "),
+    run("r", bold),
+    run(" restart  "),
+    run("q", bold),
+    run(" quit     "),
+  ]
+  for timing in Timing.all {
+    (letter, ink) = boat_art.mark(timing) else continue
+    runs.extend([run(" {letter} ", ink.as_badge()), run(" {timing.name}  ")])
+  }
+
+  runs.extend([run(" * ", Ink.spark.as_badge()), run(" clash")])
+  runs
+}
+
+// The lines of the card that's shown over the river before and after a race.
+pub fn card(game: Game) -> List<Text> {
+  match game.stage() {
+    :racing => []
+    :ready if game.best is some(best) => ["Time to beat: {seconds(best.now)}", "Tap space to start"]
+    :ready => [
+      "DRAGON BOAT DRUMMER",
+      "Tap space in time with the blinking drum to start.",
+      "Then speed up gently, and keep the needle near the end of the green.",
+    ]
+    :finished => [
+      "Finished in {seconds(game.race.now)}",
+      verdict(game.race.now, game.ghost?.original.now),
+      "Press r to race again",
+    ]
+  }
+}
+
+fn verdict(time: Duration, ghost_time: Duration?) -> Text {
+  to_beat = ghost_time else return "That run is now your ghost"
+  if time < to_beat {
+    "A new best! You beat the ghost by {seconds(to_beat - time)}"
+  } else if time > to_beat {
+    "The ghost won by {seconds(time - to_beat)}"
+  } else {
+    "A dead heat with the ghost"
+  }
+}
+
+// The card goes over the ghost's lane, so that the player's boat stays in sight.
+pub fn paint_card(edit frame: Frame, lines: [Text]) {
+  width = (lines.map(line => line.char_count()).max() else return) + 4
+  left = max((frame.columns - width) / 2, 0)
+  top = max(frame.rows / 4 - 3, 0)
+  style = Style { color: Ink.white.color(), background: Ink.deck.color() }
+  for row in 0..lines.size + 2 { frame.put(left, top + row, " ".repeat(width), style) }
+  for row, line in lines {
+    column = max((frame.columns - line.char_count()) / 2, 0)
+    frame.put(
+      column,
+      top + 1 + row,
+      line,
+      if row == 0 { Style { ..style, color: Ink.gold.color(), bold: true } } else { style },
+    )
+  }
+}
+
+fn seconds(time: Duration) -> Text { "{time.seconds()}.{(time.ms() / 10 % 100).zero_pad(2)} s" }
