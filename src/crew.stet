@@ -12,36 +12,35 @@ pub const crew_size = 2 * benches
 
 // Each paddler's natural pace, in strokes a minute, and hesitation. They're the same in every race,
 // so that the ghost had the same crew. Neighbors hesitate by different amounts, which is what makes
-// their blades clash.
+// their blades clash. The slowest sit in the bow, so that's where late strokes begin.
 const roster: [(Int, Int); crew_size] = [
-  (63, 30),
-  (66, 12),
-  (58, 8),
-  (61, 38),
-  (67, 42),
-  (64, 20),
-  (60, 16),
-  (55, 46),
-  (65, 36),
-  (68, 6),
-  (56, 10),
-  (59, 28),
-  (62, 48),
-  (54, 14),
-  (66, 22),
-  (60, 40),
-  (53, 4),
-  (57, 32),
-  (61, 44),
-  (55, 18),
+  (53, 30),
+  (55, 12),
+  (54, 8),
+  (57, 38),
+  (58, 42),
+  (55, 20),
+  (57, 16),
+  (60, 46),
+  (61, 36),
+  (58, 6),
+  (59, 10),
+  (63, 28),
+  (64, 48),
+  (61, 14),
+  (62, 22),
+  (66, 40),
+  (67, 4),
+  (64, 32),
+  (65, 44),
+  (68, 18),
 ]
 
 const average_pace = 60 * per_minute
 
-// The most that each pull can add to a paddler's rate, or take from it. Even at the stern, the drum
-// has to outweigh the three neighbors together, or a wave could stay in the crew for good.
-const drum_pull_at_bow = 22 * per_minute
-const drum_pull_lost_per_bench = 1 * per_minute
+// The most that each pull can add to a paddler's rate, or take from it. The drum has to outweigh
+// the three neighbors together, or a wave could stay in the crew for good.
+const pull_from_drum = 19 * per_minute
 const pull_from_ahead = 6 * per_minute
 const pull_from_beside = 3 * per_minute
 const pull_from_behind = 3 * per_minute / 2
@@ -57,7 +56,7 @@ const cooling_per_tick = 15
 const headroom = 4 * per_minute
 
 // A drum that's this far past what the crew is ready for begins to alarm it, and then panics it.
-pub const alarming_rush = 9 * per_minute
+pub const alarming_rush = 8 * per_minute
 const panicking_rush = 22 * per_minute
 
 // `ready_tempo` is the fastest tempo that the crew can keep up with just now.
@@ -86,9 +85,9 @@ pub fn Crew.step(edit self, cue: Cue?, now: Duration) {
     var wanted_pace = me.temperament.natural_pace, tug = neighbors_tug(before, n)
     if cue is some(heard) {
       // Even to a drum, the eager push a little and the slow drag.
-      leaning = (me.temperament.natural_pace - average_pace) / 3
+      leaning = (me.temperament.natural_pace - average_pace) * 2 / 5
       wanted_pace = min(heard.tempo, @ready_tempo) + leaning
-      tug += drum_tug(lag(me.phase, heard.phase), n / 2)
+      tug += drum_tug(lag(me.phase, heard.phase))
     }
 
     // A rush reaches the bow first and is passed back bench by bench. Calm reaches all at once.
@@ -117,9 +116,8 @@ pub fn Crew.rush(self, cue: Cue?) -> Fluster {
 
 // The drum pulls at full strength on anyone who's a sixth of a stroke out or more, so nobody can
 // hang on the offbeat.
-fn drum_tug(behind: Int, bench: Int) -> Int {
-  strength = drum_pull_at_bow - bench * drum_pull_lost_per_bench
-  (strength * behind * 6 / cycle).clamp(-strength, strength)
+fn drum_tug(behind: Int) -> Int {
+  (pull_from_drum * behind * 6 / cycle).clamp(-pull_from_drum, pull_from_drum)
 }
 
 fn neighbors_tug(paddlers: [Paddler; crew_size], n: Size) -> Int {

@@ -37,8 +37,8 @@ test "the crew falls in with a steady drum" {
 test "to a steady drum, the most eager paddler leads and the slowest trails" {
   var practice = Practice {}
   practice.play(60, 10s)
-  expect roster[9].0 == 68 and practice.lags()[9] < 0
-  expect roster[16].0 == 53 and practice.lags()[16] > 0
+  expect roster[19].0 == 68 and practice.lags()[19] < 0
+  expect roster[0].0 == 53 and practice.lags()[0] > 0
 }
 
 test "with no drum, the crew drifts apart" {

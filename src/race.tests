@@ -96,3 +96,19 @@ test "nothing moves after the finish" {
   race.run_until(1h)
   expect race == finished
 }
+
+test "as the tempo climbs too fast, late marks begin at the bow and spread to the stern" {
+  var race = Race.new(), first_late: List<Duration?> = List.filled(20, none)
+  race.play(80, 7500ms, _ => {})
+  for tempo in 82..=130 by 2 {
+    race.play(tempo, 1m / tempo, seen => {
+      for n, edit time in first_late {
+        if time is none and seen.timing(n) == :late { time = seen.now }
+      }
+    })
+  }
+
+  times = first_late.map(time => time else panic("someone was never late"))
+  expect times[0] + 1s < times[10] and times[10] + 1s < times[18]
+  expect times[1] + 1s < times[11] and times[11] + 1s < times[19]
+}
