@@ -1,35 +1,41 @@
 // A picture of square pixels, which are shown two to a terminal cell by half blocks.
+import colors { ColorSupport }
 import extra/tui { Color, Frame, Style }
 
-// `shade` is one of the terminal's 256 colors. With no colors, only the solid inks are shown.
-pub table Ink | shade: u8 | is_solid: Bool {
-  water       | 24        | false
-  shallows    | 30        | false
-  ripple      | 31        | false
-  glint       | 74        | true
-  foam        | 153       | false
-  sand        | 143       | true
-  grass       | 64        | true
-  bush        | 22        | true
-  white       | 231       | true
-  black       | 16        | false
-  buoy        | 209       | true
-  hull        | 160       | true
-  gold        | 220       | true
-  deck        | 52        | false
-  dragon      | 41        | true
-  drum        | 173       | false
-  jersey      | 252       | true
-  shaft       | 179       | true
-  blade       | 231       | true
-  spark       | 226       | true
-  early       | 51        | true
-  late        | 208       | true
-  ghost       | 67        | true
-  pale_ghost  | 110       | true
+// `shade` is one of the terminal's 256 colors. `basic_shade` is for one that has only 16, where the
+// nearest would lose the ghost in the water. With no colors, only the solid inks are shown.
+pub table Ink | shade: u8 | basic_shade: u8 | is_solid: Bool {
+  water       | 24        | 4               | false
+  shallows    | 30        | 4               | false
+  ripple      | 31        | 12              | false
+  glint       | 74        | 6               | true
+  foam        | 153       | 14              | false
+  sand        | 143       | 3               | true
+  grass       | 64        | 2               | true
+  bush        | 22        | 2               | true
+  white       | 231       | 15              | true
+  black       | 16        | 0               | false
+  buoy        | 209       | 9               | true
+  hull        | 160       | 9               | true
+  gold        | 220       | 11              | true
+  deck        | 52        | 1               | false
+  dragon      | 41        | 10              | true
+  drum        | 173       | 3               | false
+  jersey      | 252       | 7               | true
+  shaft       | 179       | 3               | true
+  blade       | 231       | 15              | true
+  spark       | 226       | 11              | true
+  early       | 51        | 14              | true
+  late        | 208       | 11              | true
+  ghost       | 67        | 8               | true
+  pale_ghost  | 110       | 7               | true
 }
 
 pub fn Ink.color(self) -> Color { :numbered(@shade) }
+
+fn Ink.color_in(self, palette: ColorSupport) -> Color {
+  if palette == :ansi16 { :numbered(@basic_shade) } else { @color() }
+}
 
 // The style of a letter that stands on this ink.
 pub fn Ink.as_badge(self) -> Style {
@@ -72,19 +78,22 @@ pub fn Picture.label(edit self, x: Int, y: Int, text: Str, style: Style) {
 }
 
 // Draws the picture from the frame's top left, with each pixel `zoom` columns wide.
-pub fn Picture.paint(self, edit frame: Frame, zoom: Int, has_color: Bool) {
+pub fn Picture.paint(self, edit frame: Frame, zoom: Int, palette: ColorSupport) {
   require zoom >= 1
 
   for row in 0..@height * zoom / 2 {
     for column in 0..@width * zoom {
       upper = @at(column / zoom, 2 * row / zoom)
       lower = @at(column / zoom, (2 * row + 1) / zoom)
-      if not has_color {
+      if palette is :plain | :no_color {
         frame.put(column, row, block(upper.is_solid, lower.is_solid), Style {})
       } else if upper == lower {
-        frame.put(column, row, " ", Style { background: lower.color() })
+        frame.put(column, row, " ", Style { background: lower.color_in(palette) })
       } else {
-        frame.put(column, row, "▀", Style { color: upper.color(), background: lower.color() })
+        frame.put(column, row, "▀", Style {
+          color: upper.color_in(palette),
+          background: lower.color_in(palette),
+        })
       }
     }
   }

@@ -1,4 +1,5 @@
 // The view from above, which follows the player's boat down the river.
+import colors { ColorSupport }
 import extra/tui { Frame }
 import ./boat_art { Brush, boat_length, flash_time }
 import ./game { Game }
@@ -14,10 +15,10 @@ const full_height = 42
 const opening_interval = 800ms
 
 // A large terminal gets larger pixels.
-pub fn paint(edit frame: Frame, game: Game, has_color: Bool) {
+pub fn paint(edit frame: Frame, game: Game, palette: ColorSupport) {
   zoom = max(min(frame.columns / full_width, frame.rows * 2 / full_height), 1)
   picture = draw(game, frame.columns.ceil_div(zoom), (frame.rows * 2).ceil_div(zoom))
-  picture.paint(edit frame, zoom, has_color)
+  picture.paint(edit frame, zoom, palette)
 }
 
 fn draw(game: Game, width: Size, height: Size) -> Picture {

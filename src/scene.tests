@@ -9,9 +9,9 @@ fn Game.play(edit self, interval: Duration, time: Duration, watch: fn(Game)) {
   }
 }
 
-fn screen(game: Game, size: (Int, Int), has_color: Bool = true) -> Frame {
+fn screen(game: Game, size: (Int, Int), palette: ColorSupport = :ansi256) -> Frame {
   var frame = Frame.new(size)
-  paint(edit frame, game, has_color)
+  paint(edit frame, game, palette)
   frame
 }
 
@@ -65,12 +65,12 @@ test "a letter on a paddler agrees with when their blade was seen to enter the w
 }
 
 test "clashes are shown, with or without colors" {
-  has_color = each(true, false)
+  palette = each(ColorSupport.all)
   var game = Game.new()
   game.play(750ms, 6s, _ => {})
-  expect not screen(game, (80, 21), has_color).text().contains("*")
+  expect not screen(game, (80, 21), palette).text().contains("*")
   game.play(400ms, 6s, _ => {})
-  expect screen(game, (80, 21), has_color).text().contains("*")
+  expect screen(game, (80, 21), palette).text().contains("*")
 }
 
 // The column of the frontmost pixel of the ghost.

@@ -1,4 +1,5 @@
 // What the screen shows, and what each key does.
+import colors { ColorSupport }
 import extra/term_ui as ui
 import extra/tui { Run }
 import ./game { Game }
@@ -8,7 +9,7 @@ import ./scene
 const frame_time = 25ms
 
 // This runs again after every key or timer, so the state only changes inside a handler.
-pub fn show(edit game: Game, has_color: Bool) {
+pub fn show(edit game: Game, palette: ColorSupport) {
   if ui.every("frame", frame_time) { game.catch_up(ui.elapsed()) }
   if ui.is_pressed(:char(' ')) {
     // A beat is timed by its key, and not by the last frame.
@@ -21,7 +22,7 @@ pub fn show(edit game: Game, has_color: Bool) {
 
   line(hud.status(game))
   ui.canvas((edit frame) => {
-    scene.paint(edit frame, game, has_color)
+    scene.paint(edit frame, game, palette)
     hud.paint_card(edit frame, hud.card(game))
   })
 

@@ -4,7 +4,7 @@ type Player { game: Game = Game.new(), session: ui.Session = ui.Session.new((80,
 
 fn Player.screen(edit self) -> Text {
   frame =
-    @session.render((edit provider) => with ui.View = edit provider { show(edit @game, true) })
+    @session.render((edit provider) => with ui.View = edit provider { show(edit @game, :ansi256) })
   frame.text()
 }
 
