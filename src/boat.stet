@@ -14,13 +14,15 @@ const water_drag = 950 * meter
 const clash_drag = 10_000
 
 pub type Boat { pub readonly speed: Int = 0, pub readonly distance: Int = 0 }
+  // Drag never pushes the boat backward. The upper limit is far above any race's speed.
+  claim 0 <= @speed <= 20 * meter
 
 pub fn Boat.new() -> Boat { Boat {} }
 
 // Moves on by a tick.
 pub fn Boat.step(edit self, blades: [Blade; crew_size]) {
   // Speed comes only from blades that are in the water and clear of the others.
-  claim if old @speed >= 0 and not blades.any(each => each.is_in_water() and not each.is_clashing) {
+  claim if not blades.any(each => each.is_in_water() and not each.is_clashing) {
     @speed <= old @speed
   }
 

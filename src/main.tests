@@ -36,3 +36,17 @@ test "it says so if there's no terminal" {
   Terminal.attached = false
   expect main() == 1 and Log.lines.any(line => line.contains("can't use the terminal"))
 }
+
+test "a whole race is played from the keyboard" {
+  run_as_written()
+  set_time_limit(120s)
+  var time = 1s, tempo = 80
+  while time < 60s {
+    Stdin.after(time, " ")
+    time += 1m / tempo
+    tempo = min(tempo + 1, 125)
+  }
+
+  Stdin.after(61s, "q")
+  expect main() == 0 and Stdout.out.contains("That run is now your ghost")
+}
