@@ -1,6 +1,5 @@
 // Where each blade is. The boat is driven by these and the screen draws these, so what's seen is
 // what counts.
-import arrays
 import ./crew { Crew, crew_size }
 import ./paddler { Rate }
 import ./units { Phase, cycle }
@@ -32,8 +31,8 @@ pub fn Blade.reach(self) -> Int {
 }
 
 // Returns the blades in the order of their paddlers.
-pub fn blades_of(crew: Crew) -> [Blade; crew_size] {
-  var blades = arrays.map(crew.paddlers, each => Blade { phase: each.phase, rate: each.rate })
+pub fn blades_of(crew: Crew) -> List<Blade> {
+  var blades = crew.paddlers.map(each => Blade { phase: each.phase, rate: each.rate })
   for n in 2..crew_size {
     if blades[n].reach() - blades[n - 2].reach() > clashing_reach {
       blades[n].is_clashing = true

@@ -20,7 +20,9 @@ pub type Boat { pub readonly speed: Int = 0, pub readonly distance: Int = 0 }
 pub fn Boat.new() -> Boat { Boat {} }
 
 // Moves on by a tick.
-pub fn Boat.step(edit self, blades: [Blade; crew_size]) {
+pub fn Boat.step(edit self, blades: [Blade]) {
+  require blades.size == crew_size
+
   // Speed comes only from blades that are in the water and clear of the others.
   claim if not blades.any(each => each.is_in_water() and not each.is_clashing) {
     @speed <= old @speed
@@ -35,7 +37,7 @@ pub fn Boat.step(edit self, blades: [Blade; crew_size]) {
 
 // The speed that the blades add in a tick. A blade bites harder the faster it's drawn, but it only
 // shifts the boat as far as the others are pulling with it.
-fn thrust(blades: [Blade; crew_size]) -> Int {
+fn thrust(blades: [Blade]) -> Int {
   pulling = blades.count(each => each.is_pulling())
   bite = blades.sum(each => if each.is_pulling() { each.rate * each.rate } else { 0 })
   blade_grip * bite * pulling / (crew_size * per_minute).pow(2)

@@ -2,7 +2,6 @@
 //
 // They're numbered from the bow, with the even numbers on the left. So `n / 2` is a paddler's
 // bench, and `n - 2` sits in front of them.
-import arrays
 import ./drum { Cue }
 import ./paddler { Fluster, Paddler, Temperament, full_fluster }
 import ./units { cycle, lag, per_minute }
@@ -67,11 +66,14 @@ pub type Crew {
   claim easy_tempo <= @ready_tempo <= sprint_tempo
 
 pub fn Crew.new() -> Crew {
-  Crew {
-    paddlers: arrays.map(roster, ((pace, hesitation)) => {
-      Paddler.new(Temperament { natural_pace: pace * per_minute, hesitation })
-    }),
-  }
+  var paddlers = [recruit(0); crew_size]
+  for n in 1..crew_size { paddlers[n] = recruit(n) }
+  Crew { paddlers }
+}
+
+fn recruit(n: Size) -> Paddler {
+  (pace, hesitation) = roster[n]
+  Paddler.new(Temperament { natural_pace: pace * per_minute, hesitation })
 }
 
 // Moves on by the tick that ends `now`. `cue` is from its start, and is none if the drum is silent.
