@@ -2,6 +2,7 @@
 
 ## Open questions
 - The spec doesn't say who the first race is against. There's no best run yet, so it has no ghost.
+- It doesn't say how much easier "easier drumming" is. Here it's any tempo from 45 beats a minute up to what the crew is ready for, which is never less than 80. Easing from a bad rush to a milder one isn't enough.
 
 ## Rules that must always hold
 1. The boat only gains speed from blades that I can see pulling in the water.
@@ -10,3 +11,13 @@
 4. A paddler who's marked early or late really was, against the nearest beat that I played.
 5. However scattered the crew is, a few seconds of steady, easier drumming brings it back.
 6. The ghost is my fastest finished race of this session, stroke for stroke.
+
+## Other rules
+- A stroke is timed by its catch, when the blade enters the water. One that's so late that the next beat is nearer is early for that beat, and one that's exactly midway is late.
+- A mark changes only once no later beat could overturn it. Until then it shows the stroke before. Marks go away when the drum has stopped.
+- The crew is the same in every race and every session.
+- What the crew is ready for falls back toward 80 while it's rushed, or drummed well below it.
+- If the drum stops, the crew paddles on at its own paces and drifts apart. Beats more than two seconds apart set no tempo.
+- Space does nothing after the finish. A race that's given up doesn't count, and a dead heat leaves the old ghost.
+- The race is paused while the program is suspended, or held up for more than a second.
+- In a small terminal, the ghost's lane and then the stern are cut off. A large one gets larger pixels.
