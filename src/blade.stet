@@ -30,10 +30,38 @@ pub fn Blade.reach(self) -> Int {
   }
 }
 
+// Blade `n` has reached forward into the one on the bench ahead.
+spec fn meets_blade_ahead(blades: [Blade], n: Int) -> Bool {
+  2 <= n < blades.size and blades[n].reach() - blades[n - 2].reach() > clashing_reach
+}
+
+// Each blade is where its own paddler has it, and clashes exactly when it meets another.
+pub spec fn are_blades_of(blades: [Blade], crew: Crew) -> Bool {
+  blades.size == crew_size and every n in 0..crew_size {
+    blades[n].phase == crew.paddlers[n].phase
+      and blades[n].rate == crew.paddlers[n].rate
+      and blades[n].is_clashing
+        == (meets_blade_ahead(blades, n) or meets_blade_ahead(blades, n + 2))
+  }
+}
+
 // Returns the blades in the order of their paddlers.
 pub fn blades_of(crew: Crew) -> List<Blade> {
+  claim are_blades_of(result, crew)
+
   var blades = crew.paddlers.map(each => Blade { phase: each.phase, rate: each.rate })
   for n in 2..crew_size {
+    invariant blades.size == crew_size
+    invariant every m in 0..crew_size {
+      blades[m].phase == crew.paddlers[m].phase and blades[m].rate == crew.paddlers[m].rate
+    }
+
+    invariant every m in 0..crew_size {
+      blades[m].is_clashing
+        == ((m < n and meets_blade_ahead(blades, m))
+          or (m + 2 < n and meets_blade_ahead(blades, m + 2)))
+    }
+
     if blades[n].reach() - blades[n - 2].reach() > clashing_reach {
       blades[n].is_clashing = true
       blades[n - 2].is_clashing = true

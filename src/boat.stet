@@ -19,6 +19,13 @@ pub type Boat { pub readonly speed: Int = 0, pub readonly distance: Int = 0 }
 
 pub fn Boat.new() -> Boat { Boat {} }
 
+spec fn pulls(blade: Blade) -> Bool { blade.is_in_water() and not blade.is_clashing }
+
+// The speed that these blades give the boat in a tick, if all of them are pulling.
+spec fn push_of(pulling: [Blade]) -> Int {
+  blade_grip * pulling.sum(each => each.rate * each.rate) * pulling.size / 400_000_000
+}
+
 // Moves on by a tick.
 pub fn Boat.step(edit self, blades: [Blade]) {
   require blades.size == crew_size
@@ -27,6 +34,12 @@ pub fn Boat.step(edit self, blades: [Blade]) {
   claim if not blades.any(each => each.is_in_water() and not each.is_clashing) {
     @speed <= old @speed
   }
+
+  // And it gains no more than those blades could give it if they were the only ones there.
+  claim @speed <= old @speed + push_of(blades.filter(each => pulls(each)))
+
+  // A boat that's at rest gains all of that, so no pulling blade is left out.
+  claim if old @speed == 0 { @speed == push_of(blades.filter(each => pulls(each))) }
 
   claim @distance == old @distance + @speed / 100
 
@@ -38,7 +51,33 @@ pub fn Boat.step(edit self, blades: [Blade]) {
 // The speed that the blades add in a tick. A blade bites harder the faster it's drawn, but it only
 // shifts the boat as far as the others are pulling with it.
 fn thrust(blades: [Blade]) -> Int {
+  claim result == push_of(blades.filter(each => pulls(each)))
+
   pulling = blades.count(each => each.is_pulling())
   bite = blades.sum(each => if each.is_pulling() { each.rate * each.rate } else { 0 })
+  prove pulling == blades.filter(each => pulls(each)).size
+  prove bite == blades.filter(each => pulls(each)).sum(each => each.rate * each.rate)
   blade_grip * bite * pulling / (crew_size * per_minute).pow(2)
+}
+
+// The boat as it would be a tick later, for claims to speak of.
+pub fn Boat.stepped(self, blades: [Blade]) -> Boat {
+  var next = copy self
+  next.step(blades)
+  next
+}
+
+// Whatever the blades that aren't pulling do, the boat would be at least as fast if they were
+// simply held clear of the water.
+pub proof fn idle_blades_never_help(boat: Boat, blades: [Blade], held_clear: Blade) {
+  require blades.size == crew_size
+  require not held_clear.is_in_water() and not held_clear.is_clashing
+
+  spec tidied = blades.map(each => if pulls(each) { each } else { held_clear })
+  claim if boat.stepped(blades) returns real and boat.stepped(tidied) returns tidy {
+    real.speed <= tidy.speed
+  }
+
+  prove tidied.filter(each => pulls(each)) == blades.filter(each => pulls(each))
+  prove tidied.count(each => each.is_clashing) == 0
 }

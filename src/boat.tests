@@ -27,3 +27,15 @@ test "clashes cost speed, and a crew that only clashes goes nowhere" {
   expect meters(80, clashing: 2) < meters(80)
   expect meters(80, clashing: crew_size) == 0
 }
+
+test "lifted and clashing blades add nothing to the one that's pulling" {
+  lifted = Blade { phase: cycle * 3 / 4, rate: 200 * per_minute }
+  idle = each(
+    lifted,
+    Blade { ..lifted, is_clashing: true },
+    Blade { ..lifted, phase: 0, is_clashing: true },
+  )
+  var blades = [idle; crew_size]
+  blades[each(0, 7, 19)] = Blade { phase: 0, rate: 100 * per_minute }
+  expect Boat.new().stepped(blades).speed == 75
+}
