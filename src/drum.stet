@@ -14,6 +14,19 @@ type Interval = Duration where 0s < it <= longest_interval
 
 // `beats` has the time of each beat since the start of the race.
 pub type Drum { pub readonly beats: List<Duration> = [], interval: Interval? = none }
+  // The rhythm comes from those beats alone.
+  claim @interval == interval_after(@beats)
+
+spec fn interval_after(beats: [Duration]) -> Interval? {
+  if beats.size < 2 { return none }
+  earlier = beats[..beats.size - 1]
+  heard_interval(interval_after(earlier), beats[beats.size - 1] - beats[beats.size - 2])
+}
+
+// What a drum that has played `beats` asks for.
+pub spec fn cue_after(beats: [Duration], now: Duration) -> Cue? {
+  cue_since(try beats.last(), try interval_after(beats), now)
+}
 
 pub fn Drum.new() -> Drum { Drum {} }
 
@@ -41,8 +54,13 @@ fn heard_interval(before: Interval?, gap: Duration) -> Interval? {
 
 // Returns none until two beats have set a rhythm, and again once the drum has fallen silent.
 pub fn Drum.cue(self, now: Duration) -> Cue? {
-  interval = try @interval
-  since_beat = now - try @beats.last()
+  claim result == cue_after(@beats, now)
+
+  cue_since(try @beats.last(), try @interval, now)
+}
+
+fn cue_since(beat: Duration, interval: Interval, now: Duration) -> Cue? {
+  since_beat = now - beat
   if since_beat >= max(interval * 2, shortest_echo) { return none }
 
   Cue { tempo: 1m * per_minute / interval, phase: (since_beat * cycle / interval).floor_mod(cycle) }

@@ -3,6 +3,7 @@ import ./blade { blades_of }
 import ./boat { Boat, meter }
 import ./crew { Crew }
 import ./drum { Cue, Drum }
+import ./history { snapshot_at }
 import ./timing { Timing }
 import ./units { tick }
 
@@ -15,12 +16,23 @@ pub type Race {
   // The time since the start, which stops at the finish line.
   pub readonly now: Duration = 0s,
   // The end of the last whole tick. Beats keep their exact times, which fall between ticks.
-  stepped_to: Duration = 0s,
+  pub readonly stepped_to: Duration = 0s,
 }
+  // In every tick so far, the crew followed the beats and its own blades drove the boat.
+  claim snapshot_at(@drum.beats, @stepped_to) is some(due)
+    and due.crew == @crew
+    and due.boat == @boat
+
+  // No tick is skipped or run ahead of its time, and no beat is from the future.
+  claim 0s <= @stepped_to <= @now and @now - @stepped_to < tick and @stepped_to % tick == 0s
+  claim if is_past_the_line(@boat) { @now == @stepped_to }
+  claim if @drum.beats.last() is some(last) { last <= @now }
 
 pub fn Race.new() -> Race { Race {} }
 
-pub fn Race.is_finished(self) -> Bool { @boat.distance >= course_length }
+fn is_past_the_line(boat: Boat) -> Bool { boat.distance >= course_length }
+
+pub fn Race.is_finished(self) -> Bool { is_past_the_line(@boat) }
 
 pub fn Race.cue(self) -> Cue? { @drum.cue(@now) }
 
@@ -31,6 +43,14 @@ pub fn Race.beat(edit self) {
   // A tap never moves the boat or a paddle by itself.
   claim @boat == old @boat and @crew == old @crew
 
+  // Until the finish, it's kept as a beat at this very moment.
+  claim @now == old @now
+  claim if (old self).is_finished() or (old @drum.beats).last() == @now {
+    @drum == old @drum
+  } else {
+    @drum.beats == old @drum.beats + [@now]
+  }
+
   if not @is_finished() { @drum.strike(@now) }
 }
 
@@ -38,11 +58,20 @@ pub fn Race.beat(edit self) {
 pub fn Race.run_until(edit self, time: Duration) {
   require time >= @now
 
-  while not @is_finished() and @stepped_to + tick <= time {
+  // The clock gets to `time` unless the race ends first, and no beat is added or lost.
+  claim if @is_finished() { old @now <= @now <= time } else { @now == time }
+  claim @drum == old @drum
+
+  while not is_past_the_line(@boat) and time - @stepped_to >= tick {
+    invariant snapshot_at(@drum.beats, @stepped_to) is some(due)
+      and due.crew == @crew
+      and due.boat == @boat
+    invariant old @stepped_to <= @stepped_to <= time and @stepped_to % tick == 0s
+
     @crew.step(@drum.cue(@stepped_to), @stepped_to + tick)
     @boat.step(blades_of(@crew))
     @stepped_to += tick
   }
 
-  @now = if @is_finished() { @stepped_to } else { time }
+  @now = if is_past_the_line(@boat) { @stepped_to } else { time }
 }
