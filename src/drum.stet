@@ -14,6 +14,10 @@ type Interval = Duration where 0s < it <= longest_interval
 
 // `beats` has the time of each beat since the start of the race.
 pub type Drum { pub readonly beats: List<Duration> = [], interval: Interval? = none }
+  claim every later in 0..@beats.size {
+    every earlier in 0..later { @beats[earlier] < @beats[later] }
+  }
+
   // The rhythm comes from those beats alone.
   claim @interval == interval_after(@beats)
 
@@ -32,6 +36,8 @@ pub fn Drum.new() -> Drum { Drum {} }
 
 // Two taps at the same instant are one beat.
 pub fn Drum.strike(edit self, now: Duration) {
+  require if @beats.last() is some(last) { last <= now }
+
   // Every tap is kept as it was played, and no beat is made up.
   claim @beats == old @beats + [now] or (@beats == old @beats and @beats.last() == now)
 

@@ -1,16 +1,34 @@
 // What a race has to be after each tick, given its beats. Only claims use this.
-import ./blade { blades_of }
+import ./blade { Blade, blades_of }
 import ./boat { Boat }
-import ./crew { Crew }
+import ./crew { Crew, crew_size }
 import ./drum { Cue, cue_after }
+import ./paddler { Paddler }
 import ./race { course_length }
 import ./units { tick }
 
 pub data Snapshot { crew: Crew, boat: Boat }
 
+spec fn is_in_water(paddler: Paddler) -> Bool {
+  Blade { phase: paddler.phase, rate: paddler.rate }.is_in_water()
+}
+
 // The crew hears the drum and moves, and then its own blades drive the boat. The drum has no other
 // way to reach the boat. The result is only optional so that a proof can follow the calls.
 pub fn next_snapshot(before: Snapshot, cue: Cue?, now: Duration) -> Snapshot? {
+  // A catch is noted, with this tick's time, exactly when that paddler's blade enters the water.
+  claim if result is some(after) {
+    every n in 0..crew_size {
+      was = before.crew.paddlers[n]
+      paddler = after.crew.paddlers[n]
+      if not is_in_water(was) and is_in_water(paddler) {
+        paddler.last_catch == now and paddler.catch_before == was.last_catch
+      } else {
+        paddler.last_catch == was.last_catch and paddler.catch_before == was.catch_before
+      }
+    }
+  }
+
   var crew = copy before.crew
   crew.step(cue, now)
   Snapshot { crew, boat: before.boat.stepped(blades_of(crew)) }

@@ -1,5 +1,5 @@
 // One paddler: where they are in the stroke, and the pace that they've settled into.
-import ./timing { Timing, judge }
+import ./timing { Timing, is_settled, is_true_of, judge }
 import ./units { Phase, cycle, per_minute }
 
 // However hard they're tugged, nobody stops, goes backward or thrashes.
@@ -60,12 +60,27 @@ pub fn Paddler.step(edit self, wanted_pace: Int, tug: Int, alarm: Fluster, now: 
   @phase = (@phase + @rate) % cycle
 }
 
+// `mark` is the truth about the last stroke as soon as that's settled, and until then about the
+// one before. There's no mark only if neither is settled.
+pub spec fn Paddler.has_earned(self, mark: Timing?, beats: [Duration], now: Duration) -> Bool {
+  last = @last_catch else return mark is none
+  if is_settled(last, beats, now) {
+    mark is some(verdict) and is_true_of(verdict, last, beats, now)
+  } else if @catch_before is some(before) and is_settled(before, beats, now) {
+    mark is some(verdict) and is_true_of(verdict, before, beats, now)
+  } else {
+    mark is none
+  }
+}
+
 // The verdict on the paddler's last stroke, or on the one before while that's still undecided.
 pub fn Paddler.timing(self, beats: [Duration], now: Duration) -> Timing? {
   claim if result is not none {
     (@last_catch is some(last) and result == judge(last, beats, now))
       or (@catch_before is some(before) and result == judge(before, beats, now))
   }
+
+  claim if beats.is_sorted() { @has_earned(result, beats, now) }
 
   judge(try @last_catch, beats, now) else judge(try @catch_before, beats, now)
 }

@@ -37,7 +37,11 @@ pub fn Race.is_finished(self) -> Bool { is_past_the_line(@boat) }
 pub fn Race.cue(self) -> Cue? { @drum.cue(@now) }
 
 // The mark that paddler `n` has earned, by the beats of this race.
-pub fn Race.timing(self, n: Size) -> Timing? { @crew.paddlers[n].timing(@drum.beats, @now) }
+pub fn Race.timing(self, n: Size) -> Timing? {
+  claim @crew.paddlers[n].has_earned(result, @drum.beats, @now)
+
+  @crew.paddlers[n].timing(@drum.beats, @now)
+}
 
 pub fn Race.beat(edit self) {
   // A tap never moves the boat or a paddle by itself.
