@@ -64,6 +64,61 @@ test "a letter on a paddler agrees with when their blade was seen to enter the w
   expect letters > 1000
 }
 
+// The letter that one catch deserves, or none while a beat that's still to come could be nearer.
+fn letter_for(caught_at: Duration, beats: [Duration], now: Duration) -> Char? {
+  behind = beats.last_where(beat => beat <= caught_at).map(beat => caught_at - beat) else 1h
+  ahead = beats.first_where(beat => beat > caught_at).map(beat => beat - caught_at) else 1h
+  if min(behind, ahead) <= 60ms { return ' ' }
+  if min(behind, ahead) > now - caught_at { return none }
+  if behind <= ahead { 'L' } else { 'E' }
+}
+
+// Drums with these gaps, and expects each paddler to show exactly the letter that they deserve.
+// Returns the letters that were seen.
+fn watch_letters(gaps: [Duration], zoom: Int, palette: ColorSupport) -> Set<Char> {
+  var game = Game.new(), beats = List<Duration>(), letters = Set<Char>()
+  var catches = List.filled(20, List<Duration>()), was_in = [false; 20]
+  for gap in gaps {
+    beats.push(game.clock)
+    game.play(gap, gap, seen => {
+      for n, blade in blades_of(seen.race.crew) {
+        if blade.is_in_water() and not was_in[n] { catches[n].push(seen.clock) }
+        was_in[n] = blade.is_in_water()
+      }
+
+      if seen.clock % 70ms != 0s { return }
+      lines =
+        screen(seen, (80 * zoom, 21 * zoom), palette).text().lines().map(line => line.char_list())
+      for n in 0..20 {
+        row = (if n % 2 == 0 { 27 } else { 30 }) * zoom / 2
+
+        // A frame's text leaves out the blank cells at the end of a row.
+        shown = lines[row].get(seat_column(n) * zoom + zoom / 2) else ' '
+        due = catches[n].last_items(2).filter_map(at => letter_for(at, beats, seen.clock)).last()
+          else ' '
+        expect due == if shown is 'E' | 'L' { shown } else { ' ' }
+        letters.add(due)
+      }
+    })
+  }
+
+  letters
+}
+
+test "every paddler who's out of time has their letter, in large pixels and without colors too" {
+  set_time_limit(120s)
+  (zoom, palette) = each((1, ColorSupport.ansi256), (1, :no_color), (2, :ansi16))
+  gaps = [750ms, 750ms, 600ms, 500ms, 450ms, 120ms, 90ms, 1100ms, 1s, 3s, 750ms]
+  expect watch_letters(gaps, zoom, palette) == Set.of(['E', 'L', ' '])
+}
+
+type GapTicks = Int where 1 <= it <= 220
+
+test "the letters are right however unevenly the drum is played" (gaps: [GapTicks; 6]) {
+  set_time_limit(120s)
+  _ = watch_letters(gaps.map(gap => tick * gap), 1, :ansi256)
+}
+
 test "clashes are shown, with or without colors" {
   palette = each(ColorSupport.all)
   var game = Game.new()
