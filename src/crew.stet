@@ -58,6 +58,9 @@ const headroom = 4 * per_minute
 pub const alarming_rush = 8 * per_minute
 const panicking_rush = 22 * per_minute
 
+// Taps that come this fast are a mashed or held key.
+const mashing_tempo = 2 * sprint_tempo
+
 // `ready_tempo` is the fastest tempo that the crew can keep up with just now.
 pub type Crew {
   pub readonly paddlers: [Paddler; crew_size],
@@ -79,6 +82,7 @@ fn recruit(n: Size) -> Paddler {
 // Moves on by the tick that ends `now`. `cue` is from its start, and is none if the drum is silent.
 pub fn Crew.step(edit self, cue: Cue?, now: Duration) {
   rush = @rush(cue)
+  is_mashed = cue is some(heard) and heard.tempo >= mashing_tempo
 
   // Everyone reacts to where the others were, so that the order of the loop doesn't matter.
   before = @paddlers
@@ -92,8 +96,14 @@ pub fn Crew.step(edit self, cue: Cue?, now: Duration) {
       tug += drum_tug(lag(me.phase, heard.phase))
     }
 
-    // A rush reaches the bow first and is passed back bench by bench. Calm reaches all at once.
-    alarm = if before.get(n - 2) is some(ahead) { min(rush, ahead.fluster) } else { rush }
+    // A rush reaches the bow first and is passed back bench by bench. Calm reaches all at once,
+    // and so does mashing, or the stern would row on through short bursts of it.
+    alarm = if not is_mashed and before.get(n - 2) is some(ahead) {
+      min(rush, ahead.fluster)
+    } else {
+      rush
+    }
+
     @paddlers[n].step(wanted_pace, tug, alarm, now)
   }
 

@@ -1,6 +1,6 @@
 // Ways of drumming, for the tests to race.
 import random
-import ./race { Race }
+import ./race { Race, course_length }
 import ./units { per_minute }
 
 // Tempos are in beats a minute.
@@ -15,25 +15,57 @@ pub type Drummer =
   | holding(delay: Duration, repeat: Duration)
   // Mashes `taps` times, and then pauses.
   | bursts(taps: Int, pause: Duration)
+  // Keeps a steady beat, but each beat is `taps` taps that are `gap` apart.
+  | stuttering(tempo: Int, taps: Int, gap: Duration)
+  // Holds the key down until it has repeated `repeats` times, and lets go for `pause`.
+  | lingering(delay: Duration, repeats: Int, pause: Duration)
+  | limping(first: Duration, second: Duration)
 
-fn Drummer.next_gap(self, race: Race, edit rng: random.Rng) -> Duration {
+// A held key repeats this often.
+const key_repeat = 33ms
+
+// The time to the next tap, once this drummer has made `count` of them.
+fn Drummer.next_gap(self, race: Race, count: Int, edit rng: random.Rng) -> Duration {
   match self {
     :silent => 1h
     :steady(tempo) => 1m / tempo
     :building(rise, top) => 1m / min(80 + race.now * rise / 10s, top)
     :pushing(extra) => 1m / (race.crew.ready_tempo / per_minute + extra)
     :mashing(shortest, longest) => 1ms * rng.between(shortest.ms(), longest.ms())
-    :holding(delay, repeat) => if race.drum.beats.size == 1 { delay } else { repeat }
-    :bursts(taps, pause) => if race.drum.beats.size % taps == 0 { pause } else { 120ms }
+    :holding(delay, repeat) => if count == 1 { delay } else { repeat }
+    :bursts(taps, pause) => if count % taps == 0 { pause } else { 120ms }
+    :stuttering(tempo, taps, gap) => if count % taps == 0 {
+      1m / tempo - gap * (taps - 1)
+    } else {
+      gap
+    }
+    :lingering(delay, repeats, pause) => match count % (repeats + 1) {
+      0 => pause
+      1 => delay
+      else => key_repeat
+    }
+    :limping(first, second) => if count % 2 == 1 { first } else { second }
   }
 }
 
 // Races to the finish, or for ten minutes. Each beat misses by up to `wobble`, as a hand does.
 pub fn run(drummer: Drummer, wobble: Duration = 0s, seed: Int = 1) -> Race {
-  var race = Race.new(), rng = random.new(seed), due = 0s
-  while not race.is_finished() and race.now < 10m {
+  drum_on(Race.new(), drummer, course_length, wobble, seed)
+}
+
+// Takes over `race`, and stops when the first tap past `distance` is due.
+pub fn drum_on(
+  take race: Race,
+  drummer: Drummer,
+  distance: Int = course_length,
+  wobble: Duration = 0s,
+  seed: Int = 1,
+) -> Race {
+  var rng = random.new(seed), due = race.now, count = 0
+  while race.boat.distance < distance and race.now < 10m {
     race.beat()
-    due += drummer.next_gap(race, edit rng)
+    count += 1
+    due += drummer.next_gap(race, count, edit rng)
     race.run_until(min(due + 1ms * rng.between(-wobble.ms(), wobble.ms()), 10m))
   }
 

@@ -1,4 +1,6 @@
-import ./drummers { Drummer, run }
+import ./drummers { Drummer, drum_on, run }
+import ./ghost { Ghost }
+import ./units { per_minute }
 
 test "a fair race takes about a minute, even with an unsteady hand" {
   race = run(:building(10, 130), each(0ms, 20ms, 40ms))
@@ -45,6 +47,111 @@ test "mashing in bursts loses to easy drumming" (taps: Taps, pause: Pause) {
 }
 
 expect run(:steady(60)).now < 100s
+
+// A race that has gone as well as it can for the first `meters`.
+fn coaxed(meters: Int) -> Race { drum_on(Race.new(), :pushing(4), meters * meter) }
+
+test "a crew that has been coaxed to a sprint is still wrecked by mashing or holding" {
+  race = coaxed(each(50, 100, 150, 180))
+  expect race.crew.ready_tempo > 110 * per_minute and race.crew.togetherness() >= 80
+  drummer = each(
+    Drummer.holding(250ms, 33ms),
+    :holding(430ms, 40ms),
+    :holding(660ms, 100ms),
+    :mashing(60ms, 250ms),
+    :mashing(300ms, 300ms),
+    :bursts(3, 430ms),
+    :stuttering(race.crew.ready_tempo / per_minute, 2, 10ms),
+    :stuttering(race.crew.ready_tempo / per_minute, 2, 120ms),
+    :lingering(250ms, 3, 120ms),
+  )
+  expect drum_on(race, drummer).now > drum_on(race, :pushing(4)).now + 1s
+}
+
+type Meters = Int where 0 <= it <= 170
+type Stretch = Int where 10 <= it <= 30
+
+test "a stretch of mashing anywhere on the course loses time that isn't won back" (
+  from: Meters,
+  stretch: Stretch,
+  a: MashGap,
+  b: MashGap,
+  seed: u8,
+) {
+  set_time_limit(120s)
+  mashing = Drummer.mashing(1ms * min(a, b), 1ms * max(a, b))
+  race = coaxed(from)
+  mashed =
+    drum_on(race, mashing, min(race.boat.distance + stretch * meter, course_length), seed: seed)
+  expect drum_on(mashed, :pushing(4)).now > drum_on(race, :pushing(4)).now
+}
+
+// So near the line, the boat gets there before the crew can fall apart.
+test "mashing the last few meters gains no more than a tick or two" {
+  race = coaxed(each(188, 190, 192, 194, 196, 198))
+  gap = each(1ms, 33ms, 100ms, 200ms, 300ms)
+  expect drum_on(race, :mashing(gap, gap)).now >= drum_on(race, :pushing(4)).now - 2 * tick
+}
+
+type EasyTempo = Int where 45 <= it <= 80
+type Stutters = Int where 2 <= it <= 4
+type StutterGap = Int where 1 <= it <= 200
+
+test "tapping more than once on each beat loses to easy drumming" (
+  tempo: EasyTempo,
+  taps: Stutters,
+  gap: StutterGap,
+) {
+  set_time_limit(120s)
+  expect run(:stuttering(tempo, taps, 1ms * gap)).now > 100s
+}
+
+type KeyDelay = Int where 150 <= it <= 660
+
+// A key that repeats only once is just two taps, which is a stutter or a limp.
+type Repeats = Int where 2 <= it <= 12
+
+test "holding the key for a moment on each beat loses to easy drumming" (
+  delay: KeyDelay,
+  repeats: Repeats,
+  pause: Pause,
+) {
+  set_time_limit(120s)
+  expect run(:lingering(1ms * delay, repeats, 1ms * pause)).now > 100s
+}
+
+// These once took 77 to 100 seconds, as each burst was over before it had alarmed the stern.
+test "a hold loses even if the key starts to repeat on the offbeat" {
+  drummer = each(
+    Drummer.lingering(489ms, 6, 679ms),
+    :lingering(600ms, 3, 667ms),
+    :lingering(640ms, 2, 660ms),
+    :lingering(660ms, 4, 741ms),
+  )
+  expect run(drummer).now > 100s
+}
+
+// How together the crew was, on average over the whole race.
+fn Race.mean_togetherness(self) -> Int {
+  var ghost = Ghost.new(self), total = 0, samples = 0
+  while not ghost.replay.is_finished() {
+    samples += 1
+    ghost.run_until(330ms * samples)
+    total += ghost.replay.crew.togetherness()
+  }
+
+  total / samples
+}
+
+type LimpGap = Int where 300 <= it <= 1400
+
+test "a limping beat only beats a steady 80 if the crew holds together" (a: LimpGap, b: LimpGap) {
+  set_time_limit(120s)
+  race = run(:limping(1ms * a, 1ms * b))
+  expect race.now > 74s or race.mean_togetherness() >= 70
+}
+
+expect run(:steady(80)).now < 74s
 
 // Drums steadily for `time`, and calls `watch` after every tick.
 fn Race.play(edit self, tempo: Int, time: Duration, watch: fn(Race)) {
