@@ -1,13 +1,21 @@
+import ./blade { blades_of }
+import ./boat { Boat, meter }
 import ./drum { Drum }
 import ./timing { Timing }
 import ./units { tick }
 
-// A crew and its drum, with no boat.
-type Practice { crew: Crew = Crew.new(), drum: Drum = Drum.new(), now: Duration = 0s }
+// A crew, its drum and its boat, with no finish line.
+type Practice {
+  crew: Crew = Crew.new(),
+  drum: Drum = Drum.new(),
+  boat: Boat = Boat.new(),
+  now: Duration = 0s,
+}
 
 fn Practice.rest(edit self, time: Duration) {
   for _ in 0..time / tick {
     @crew.step(@drum.cue(@now), @now + tick)
+    @boat.step(blades_of(@crew))
     @now += tick
   }
 }
@@ -106,8 +114,31 @@ type Seconds = Int where 1 <= it <= 6
 type Percent = Int where 0 <= it <= 100
 type Spell = play(Tempo, Seconds) | coax(Seconds) | rest(Seconds)
 
-// Expects five seconds of steady drumming to bring everyone within a twentieth of a stroke.
+// Expects steady drumming to stop the clashes in four seconds and clear the marks in seven, both
+// for good, and to have the boat within a tenth of its usual 2 meters a stroke in ten.
+fn Practice.expect_visible_recovery(edit self, tempo: Int) {
+  start = @now
+  var stroke_length = 0
+  while @now - start < 10s {
+    @drum.strike(@now)
+    from = @boat.distance
+    for _ in 0..1m / tempo / tick {
+      @rest(tick)
+      if @now - start >= 4s { expect not blades_of(@crew).any(each => each.is_clashing) }
+      if @now - start >= 7s { expect @count(:on_time) == crew_size }
+    }
+
+    stroke_length = @boat.distance - from
+  }
+
+  expect stroke_length >= 2 * meter * 9 / 10
+}
+
+// Also expects five seconds of it to bring everyone within a twentieth of a stroke.
 fn Practice.expect_recovery(edit self, tempo: Int) {
+  var watched = copy self
+  watched.expect_visible_recovery(tempo)
+
   @play(tempo, 5s)
   expect @lags().all(behind => behind.abs() <= 5)
   expect @crew.togetherness() >= 85
@@ -117,6 +148,7 @@ test "whatever was played, any tempo that the crew is ready for brings it back" 
   spells: [Spell; 5],
   effort: Percent,
 ) {
+  set_time_limit(120s)
   var practice = Practice {}
   for spell in spells {
     match spell {
@@ -129,6 +161,16 @@ test "whatever was played, any tempo that the crew is ready for brings it back" 
   }
 
   practice.expect_recovery(45 + (practice.crew.ready_tempo / per_minute - 45) * effort / 100)
+}
+
+// The drum once took the change from the pause to the steady beat for a wobble, and smoothed it so
+// slowly that the marks stayed for ten seconds.
+test "a slow beat clears the marks after a pause of any length" {
+  var practice = Practice {}
+  practice.play(130, 5s)
+  practice.drum.strike(practice.now)
+  practice.rest(50ms * each(16..36))
+  practice.expect_recovery(each(45, 50, 55))
 }
 
 // A twist of 50 puts every bench half a stroke from the next, and one of 10 is a wave that's as

@@ -7,6 +7,10 @@ const longest_interval = 2s
 // A fast rhythm still rings for this long, so that the gaps in a mashed key don't count as rests.
 const shortest_echo = 600ms
 
+// However slow the beat is, a larger change than this is meant. Smoothing it away would take many
+// long beats, and leave the crew out of time meanwhile.
+const widest_wobble = 80ms
+
 // What the drum asks for at one moment: this tempo, and to be this far through the stroke.
 pub data Cue { tempo: Size, phase: Phase }
 
@@ -51,7 +55,7 @@ pub fn Drum.strike(edit self, now: Duration) {
 
 // The crew hears through the wobble of a human hand, but takes a large change at its word.
 fn heard_interval(before: Interval?, gap: Duration) -> Interval? {
-  if before is some(usual) and (gap - usual).abs() < usual / 5 {
+  if before is some(usual) and (gap - usual).abs() < min(usual / 5, widest_wobble) {
     Interval.of((usual * 2 + gap) / 3)
   } else {
     Interval.of(gap)

@@ -13,6 +13,7 @@ test "two beats set the tempo, and the phase runs on from the last one" {
 test "a wobble is smoothed, and a large change is heard at once" {
   expect played([0, 580, 1220]).cue(1220ms)?.tempo == 100 * per_minute
   expect played([0, 500, 1500]).cue(1500ms)?.tempo == 60 * per_minute
+  expect played([0, 1100, 2300]).cue(2300ms)?.tempo == 50 * per_minute
 }
 
 test "the rhythm carries over one missed beat, and then fades" {
