@@ -2,7 +2,7 @@
 //
 // They're numbered from the bow, with the even numbers on the left. So `n / 2` is a paddler's
 // bench, and `n - 2` sits in front of them.
-import ./drum { Cue }
+import ./drum { Cue, cue_after }
 import ./paddler { Fluster, Paddler, Temperament, full_fluster }
 import ./units { cycle, lag, per_minute }
 
@@ -68,6 +68,9 @@ pub type Crew {
 }
   claim easy_tempo <= @ready_tempo <= sprint_tempo
 
+  // Fluster spreads from the bow, so nobody has more of it than the paddler ahead.
+  claim every n in 2..crew_size { @paddlers[n].fluster <= @paddlers[n - 2].fluster }
+
 pub fn Crew.new() -> Crew {
   var paddlers = [recruit(0); crew_size]
   for n in 1..crew_size { paddlers[n] = recruit(n) }
@@ -81,12 +84,25 @@ fn recruit(n: Size) -> Paddler {
 
 // Moves on by the tick that ends `now`. `cue` is from its start, and is none if the drum is silent.
 pub fn Crew.step(edit self, cue: Cue?, now: Duration) {
+  // However flustered they are, a tempo that they're ready for calms everyone in every tick.
+  claim if cue is some(heard) and heard.tempo <= old @ready_tempo {
+    every n in 0..crew_size {
+      @paddlers[n].fluster * 100 <= (old @paddlers)[n].fluster * 95
+    }
+  }
+
   rush = @rush(cue)
   is_mashed = cue is some(heard) and heard.tempo >= mashing_tempo
 
   // Everyone reacts to where the others were, so that the order of the loop doesn't matter.
   before = @paddlers
   for n in 0..crew_size {
+    invariant every m in n..crew_size { @paddlers[m] == before[m] }
+    invariant every m in 0..n {
+      passed_back = if m >= 2 and not is_mashed { min(rush, before[m - 2].fluster) } else { rush }
+      @paddlers[m].fluster == (before[m].fluster * 19 + passed_back) / 20
+    }
+
     me = before[n]
     var wanted_pace = me.temperament.natural_pace, tug = neighbors_tug(before, n)
     if cue is some(heard) {
@@ -124,6 +140,14 @@ pub fn Crew.rush(self, cue: Cue?) -> Fluster {
   heard = cue else return 0
   excess = (heard.tempo - @ready_tempo).clamp(alarming_rush, panicking_rush)
   (excess - alarming_rush) * full_fluster / (panicking_rush - alarming_rush)
+}
+
+// The same for the beats as they were played: whatever came before, one beat at 80 a minute or
+// slower ends the alarm.
+pub proof fn an_easy_beat_never_alarms(crew: Crew, beats: [Duration], now: Duration) {
+  require beats.size >= 2 and beats[beats.size - 1] - beats[beats.size - 2] >= 750ms
+
+  claim crew.rush(cue_after(beats, now)) == 0
 }
 
 // The drum pulls at full strength on anyone who's a sixth of a stroke out or more, so nobody can
