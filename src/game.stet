@@ -21,6 +21,9 @@ pub type Game {
   // Until this race is over, the ghost is the best one.
   claim if not @race.is_finished() { @ghost?.original == @best }
 
+  // The ghost is always as far into its race as the player is into this one.
+  claim if @ghost is some(ghost) { ghost.replay.now == min(@race.now, ghost.original.now) }
+
   // The best is only ever replaced by the race that was just run, and only if that was faster.
   claim every method {
     @best == old @best

@@ -50,3 +50,28 @@ pub spec fn snapshot_at(beats: [Duration], time: Duration) -> Snapshot? {
   if before.boat.distance >= course_length { return none }
   next_snapshot(before, cue_after(beats, time - tick), time)
 }
+
+pub proof fn later_beats_change_nothing(beats: [Duration], played: Int, time: Duration) {
+  require 0 <= played <= beats.size and every later in played..beats.size { beats[later] >= time }
+
+  claim snapshot_at(beats, time) == snapshot_at(beats[..played], time)
+
+  if played < beats.size {
+    later_beats_change_nothing(beats[..beats.size - 1], played, time)
+  }
+}
+
+// A race that reaches the tick at `late` wasn't over at an earlier one.
+pub proof fn not_over_before(beats: [Duration], early: Duration, late: Duration) {
+  require 0s <= early < late and early % tick == 0s and late % tick == 0s
+  require snapshot_at(beats, late) is not none
+  decreases (beats.size, late.micros())
+
+  claim snapshot_at(beats, early) is some(then) and then.boat.distance < course_length
+
+  if beats.last() is some(last) and last >= late {
+    not_over_before(beats[..beats.size - 1], early, late)
+  } else if early < late - tick {
+    not_over_before(beats, early, late - tick)
+  }
+}

@@ -26,7 +26,19 @@ pub type Race {
   // No tick is skipped or run ahead of its time, and no beat is from the future.
   claim 0s <= @stepped_to <= @now and @now - @stepped_to < tick and @stepped_to % tick == 0s
   claim if is_past_the_line(@boat) { @now == @stepped_to }
-  claim if @drum.beats.last() is some(last) { last <= @now }
+  claim every beat in @drum.beats { 0s <= beat <= @now }
+  claim if is_past_the_line(@boat) and @drum.beats.last() is some(last) { last < @now }
+
+  // The past never changes: time only goes on, and beats are only added.
+  claim every method { @now >= old @now and has_kept_to(old self, self) }
+
+// So far, `race` has had the beats that `whole` had, and has missed none of them.
+pub spec fn has_kept_to(race: Race, whole: Race) -> Bool {
+  race.drum.beats.is_prefix_of(whole.drum.beats)
+    and every later in race.drum.beats.size..whole.drum.beats.size {
+      whole.drum.beats[later] >= race.now
+    }
+}
 
 pub fn Race.new() -> Race { Race {} }
 
