@@ -147,3 +147,32 @@ test "the ghost starts level, and drops back if the player is faster" {
   game.play(700ms, 15s, _ => {})
   expect ghost_nose(game) is some(x) and 30 < x < 65
 }
+
+test "the ghost's paddles move to its own beats, and not to the player's" {
+  var game = Game.new(), differences = 0
+  game.play(800ms, 90s, _ => {})
+  game.restart()
+  game.play(850ms, 4s, seen => {
+    picture = draw(seen, 80, 42)
+    var shown = 0
+    for x in 0..80 {
+      if picture.at(x, 19) == :pale_ghost { shown += 1 }
+    }
+
+    ghost = seen.ghost else panic("there's no ghost")
+    expect shown == right_blades_in_water(ghost.replay)
+    if shown != right_blades_in_water(seen.race) { differences += 1 }
+  })
+
+  expect differences > 20
+}
+
+fn right_blades_in_water(race: Race) -> Int {
+  blades = blades_of(race.crew)
+  var count = 0
+  for n in 1..20 by 2 {
+    if blades[n].is_in_water() { count += 1 }
+  }
+
+  count
+}
