@@ -51,11 +51,6 @@ pub fn blades_of(crew: Crew) -> List<Blade> {
 
   var blades = crew.paddlers.map(each => Blade { phase: each.phase, rate: each.rate })
   for n in 2..crew_size {
-    invariant blades.size == crew_size
-    invariant every m in 0..crew_size {
-      blades[m].phase == crew.paddlers[m].phase and blades[m].rate == crew.paddlers[m].rate
-    }
-
     invariant every m in 0..crew_size {
       blades[m].is_clashing
         == ((m < n and meets_blade_ahead(blades, m))

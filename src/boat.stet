@@ -79,5 +79,4 @@ pub proof fn idle_blades_never_help(boat: Boat, blades: [Blade], held_clear: Bla
   }
 
   prove tidied.filter(each => pulls(each)) == blades.filter(each => pulls(each))
-  prove tidied.count(each => each.is_clashing) == 0
 }

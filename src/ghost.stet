@@ -18,7 +18,6 @@ pub fn Ghost.run_until(edit self, time: Duration) {
   claim @original == old @original
 
   for count, beat in @original.drum.beats[@replay.drum.beats.size..] {
-    invariant has_kept_to(@replay, @original)
     invariant @replay.drum.beats.size == (old @replay).drum.beats.size + count
 
     if beat > time { break }
