@@ -91,6 +91,13 @@ pub fn Crew.step(edit self, cue: Cue?, now: Duration) {
     }
   }
 
+  // A mashed key flusters everyone at once, however well the race was going.
+  claim if cue is some(heard) and heard.tempo >= 300 * per_minute {
+    every n in 0..crew_size {
+      @paddlers[n].fluster >= (old @paddlers)[n].fluster * 95 / 100 + 500
+    }
+  }
+
   rush = @rush(cue)
   is_mashed = cue is some(heard) and heard.tempo >= mashing_tempo
 
@@ -137,13 +144,15 @@ pub fn Crew.rush(self, cue: Cue?) -> Fluster {
   // Easy drumming never alarms the crew, whatever has gone before.
   claim if cue is some(heard) and heard.tempo <= easy_tempo { result == 0 }
 
+  // No amount of coaxing gets it ready for a mashed key.
+  claim if cue is some(heard) and heard.tempo >= 175 * per_minute { result == full_fluster }
+
   heard = cue else return 0
   excess = (heard.tempo - @ready_tempo).clamp(alarming_rush, panicking_rush)
   (excess - alarming_rush) * full_fluster / (panicking_rush - alarming_rush)
 }
 
-// The same for the beats as they were played: whatever came before, one beat at 80 a minute or
-// slower ends the alarm.
+// Whatever was played before, one beat at 80 a minute or slower ends the alarm.
 pub proof fn an_easy_beat_never_alarms(crew: Crew, beats: [Duration], now: Duration) {
   require beats.size >= 2 and beats[beats.size - 1] - beats[beats.size - 2] >= 750ms
 
