@@ -20,6 +20,8 @@ pub type Drummer =
   // Holds the key down until it has repeated `repeats` times, and lets go for `pause`.
   | lingering(delay: Duration, repeats: Int, pause: Duration)
   | limping(first: Duration, second: Duration)
+  // Plays these gaps over and over.
+  | repeating(gaps: List<Duration>)
 
 // A held key repeats this often.
 const key_repeat = 33ms
@@ -45,6 +47,7 @@ fn Drummer.next_gap(self, race: Race, count: Int, edit rng: random.Rng) -> Durat
       else => key_repeat
     }
     :limping(first, second) => if count % 2 == 1 { first } else { second }
+    :repeating(gaps) => gaps[(count - 1) % gaps.size]
   }
 }
 

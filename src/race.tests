@@ -153,6 +153,19 @@ test "a limping beat only beats a steady 80 if the crew holds together" (a: Limp
 
 expect run(:steady(80)).now < 74s
 
+// These keep the crew near 96 strokes a minute, and ragged, without ever quite scattering it.
+test "a fast, lurching beat loses to a crew that's together at 80" {
+  race = run(
+    each(
+      Drummer.limping(546ms, 658ms),
+      :repeating([661ms, 608ms, 501ms]),
+      :repeating([638ms, 518ms, 659ms, 641ms, 513ms]),
+    )
+  )
+  expect race.mean_togetherness() < 70
+  expect race.now > run(:steady(80)).now
+}
+
 // Drums steadily for `time`, and calls `watch` after every tick.
 fn Race.play(edit self, tempo: Int, time: Duration, watch: fn(Race)) {
   interval = 1m / tempo / tick
