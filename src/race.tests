@@ -166,6 +166,38 @@ test "a fast, lurching beat loses to a crew that's together at 80" {
   expect race.now > run(:steady(80)).now
 }
 
+// A gap between beats, as a percentage of the one that the crew is ready for.
+type Lurch = Int where 70 <= it <= 125
+
+test "whatever the rhythm, a crew that stays ragged is slower than one that's together at 80" (
+  from: Meters,
+  lurches: [Lurch; 3],
+) {
+  set_time_limit(120s)
+  var race = coaxed(from), together_at = race.now, next_beat = race.now, count = 0
+  usual = 1m * per_minute / race.crew.ready_tempo
+  var distances = List<Int>()
+  while not race.is_finished() and distances.size < 30s / tick {
+    if race.now >= next_beat {
+      race.beat()
+      next_beat += usual * lurches[count % lurches.size] / 100
+      count += 1
+    }
+
+    race.run_until(race.now + tick)
+    distances.push(race.boat.distance)
+    if race.crew.togetherness() >= 70 { together_at = race.now }
+
+    // The boat has a second and a half to lose its way, and is then timed for as long again.
+    if race.now - together_at > 3s {
+      expect race.boat.distance - distances[distances.size - 1 - 1500ms / tick] < 4 * meter
+    }
+  }
+}
+
+// That's two strokes at 80, and a crew that's together covers more than 2 meters with each.
+expect run(:steady(80)).drum.beats.size < course_length / (2 * meter)
+
 // Drums steadily for `time`, and calls `watch` after every tick.
 fn Race.play(edit self, tempo: Int, time: Duration, watch: fn(Race)) {
   interval = 1m / tempo / tick
