@@ -3,6 +3,7 @@
 ## Open questions
 - The spec doesn't say who the first race is against. There's no best run yet, so it has no ghost.
 - It doesn't say how much easier "easier drumming" is. Here it's any tempo from 45 beats a minute up to what the crew is ready for, which is never less than 80. Easing from a bad rush to a milder one isn't enough.
+- It doesn't say how ragged is ragged, or how much faster. Here a crew that stays under 70% together is slower, at any pace, than one that's together at 80. It can still beat a slower one, and a crew that's ragged for only part of a race keeps what it gained in the rest.
 - It doesn't say what mashing or holding loses to. Here a race of it loses to a steady 60, and a stretch of it loses to carrying on in time. In the last two seconds or so it makes little difference either way, since the boat is home before the crew falls apart.
 - A terminal can't tell a held key from taps. A key that repeats just once on each beat is two taps, and counts as drumming if they happen to be evenly spaced.
 
@@ -21,6 +22,7 @@
 - What the crew is ready for falls back toward 80 while it's rushed, or drummed well below it.
 - A rush alarms the bow first, but taps at 300 a minute or more alarm the whole crew at once. That includes a double tap.
 - The crew smooths over a gap between beats that's within a fifth, and within 80 ms, of the usual one. It takes a larger change as a new tempo.
+- Blades that pull at different times roll the hull, which then loses most of its speed above 7.2 km/h. That begins at about 85% together, and is at its worst by 70%.
 - If the drum stops, the crew paddles on at its own paces and drifts apart. Beats more than two seconds apart set no tempo.
 - Space does nothing after the finish. A race that's given up doesn't count, and a dead heat leaves the old ghost.
 - The race is paused while the program is suspended, or held up for more than a second.

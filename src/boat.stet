@@ -13,7 +13,25 @@ const water_drag = 950 * meter
 // Each clashing blade scrubs off one part in this many of the speed, in every tick.
 const clash_drag = 10_000
 
-pub type Boat { pub readonly speed: Int = 0, pub readonly distance: Int = 0 }
+// The hull rolls while some blades pull and others don't. A roll is the recent average of the
+// number of such pairs, in thousandths, and comes to about 100 less the crew's togetherness.
+type Roll = Int where 0 <= it <= 100 * roll_unit
+
+const roll_unit = 1000
+
+// A roll builds up and dies away over about this many ticks.
+const ticks_to_roll = 50
+
+// A crew that's 90% together rolls the hull harmlessly, and one that's under 70% rolls it fully.
+const harmless_roll = 16 * roll_unit
+const full_roll = 28 * roll_unit
+
+// A rolling hull ships water above this speed. At a full roll, it loses one part in `roll_drag` of
+// the excess in every tick, which even a sprint can't make up for.
+const shipping_speed = 2 * meter
+const roll_drag = 25
+
+pub type Boat { pub readonly speed: Int = 0, pub readonly distance: Int = 0, roll: Roll = 0 }
   // Drag never pushes the boat backward. The upper limit is far above any race's speed.
   claim 0 <= @speed <= 20 * meter
 
@@ -44,8 +62,18 @@ pub fn Boat.step(edit self, blades: [Blade]) {
   claim @distance == old @distance + @speed / 100
 
   drag = @speed * @speed / water_drag + @speed * blades.count(each => each.is_clashing) / clash_drag
-  @speed += thrust(blades) - drag
+  @speed += thrust(blades) - drag - @lost_to_roll()
   @distance += @speed / (1s / tick)
+
+  pulling = blades.count(each => each.is_pulling())
+  uneven_pairs = pulling * (crew_size - pulling)
+  @roll = (@roll * (ticks_to_roll - 1) + uneven_pairs * roll_unit) / ticks_to_roll
+}
+
+fn Boat.lost_to_roll(self) -> Int {
+  excess = max(@speed - shipping_speed, 0)
+  heel = @roll.clamp(harmless_roll, full_roll) - harmless_roll
+  excess * heel / (full_roll - harmless_roll) / roll_drag
 }
 
 // The speed that the blades add in a tick. A blade bites harder the faster it's drawn, but it only
