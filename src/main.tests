@@ -1,6 +1,8 @@
 // These tests run the real main on a fake terminal. Time is simulated, so waiting takes no time.
+import sim
 import sockets { FakeSignals }
 import system { FakeEnv, FakeLog, FakeStdin, FakeStdout }
+import tasks
 import unix { FakeTerminal }
 
 with Env = FakeEnv.new(),
@@ -49,4 +51,26 @@ test "a whole race is played from the keyboard" {
 
   Stdin.after(61s, "q")
   expect main() == 0 and Stdout.out.contains("That run is now your ghost")
+}
+
+// A terminal that takes this long to show each frame, as over a poor connection.
+type SlowTerminal { delay: Duration }
+
+SlowTerminal is Stdout {
+  forward write, flush
+
+  fn write_unbuffered(self, data: [u8], more_ms: Int) -> Stdout.write_unbuffered {
+    _ = tasks.sleep(@delay)
+    Stdout.write_unbuffered(data, more_ms)
+  }
+}
+
+test "a steady beat is heard as steady on a terminal that can't keep up" {
+  run_as_written()
+  sim.set_max_delay(0ms)  // No program could tell a key that's delivered late from a late tap.
+  for count in 0..8 { Stdin.after(1s + 737ms * count, " ") }
+  Stdin.after(10s, "q")
+  var game = Game.new()
+  with Stdout = SlowTerminal { delay: each(200ms, 3s) } { _ = run_on_screen(edit game) }
+  expect game.race.drum.beats == List.filled_by(8, count => 737ms * count)
 }
