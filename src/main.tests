@@ -53,24 +53,71 @@ test "a whole race is played from the keyboard" {
   expect main() == 0 and Stdout.out.contains("That run is now your ghost")
 }
 
-// A terminal that takes this long to show each frame, as over a poor connection.
-type SlowTerminal { delay: Duration }
+// A terminal that's slow to show a frame, as over a poor connection. It has one of these delays for
+// each second in turn.
+type SlowTerminal { delays: List<Duration> }
 
 SlowTerminal is Stdout {
   forward write, flush
 
   fn write_unbuffered(self, data: [u8], more_ms: Int) -> Stdout.write_unbuffered {
-    _ = tasks.sleep(@delay)
+    _ = tasks.sleep(@delays[Clock.now().seconds() % @delays.size])
     Stdout.write_unbuffered(data, more_ms)
   }
 }
 
-test "a steady beat is heard as steady on a terminal that can't keep up" {
+// Types each key at its time, and then q. Expects the program to quit within a few frames.
+fn play_on(slow: SlowTerminal, keys: [(Duration, Str)]) -> Game {
   run_as_written()
   sim.set_max_delay(0ms)  // No program could tell a key that's delivered late from a late tap.
-  for count in 0..8 { Stdin.after(1s + 737ms * count, " ") }
-  Stdin.after(10s, "q")
+  for (time, key) in keys { Stdin.after(time, key) }
+  quit_at = (keys.last()?.0 else 0s) + 100ms
+  Stdin.after(quit_at, "q")
+
   var game = Game.new()
-  with Stdout = SlowTerminal { delay: each(200ms, 3s) } { _ = run_on_screen(edit game) }
+  start = Clock.monotonic()
+  with Stdout = slow { expect run_on_screen(edit game) == :quit }
+  expect Clock.monotonic() - start <= quit_at + 4 * (slow.delays.max() else 0s) + 100ms
+  game
+}
+
+test "a steady beat is heard as steady on a terminal that can't keep up" {
+  taps = List.filled_by(8, count => (1s + 737ms * count, " "))
+  game = play_on(SlowTerminal { delays: [each(200ms, 3s)] }, taps)
   expect game.race.drum.beats == List.filled_by(8, count => 737ms * count)
+}
+
+type Gap = Int where 1 <= it <= 2500
+type Delay = short(u8) | long(Gap)
+type Stroke = tap(Gap) | quick_tap(u8) | restart(Gap)
+
+test "however slow the terminal is, the race has just the beats that were played" (
+  strokes: [Stroke; 8],
+  delays: [Delay; 4],
+) {
+  set_time_limit(120s)
+  var keys = List<(Duration, Str)>(), played = List<Duration>(), time = 0s
+  for stroke in strokes {
+    time += match stroke {
+      :tap(gap) | :restart(gap) => 1ms * gap
+      :quick_tap(gap) => 1ms + 1ms * gap
+    }
+
+    if stroke is :restart(_) {
+      keys.push((time, "r"))
+      played.clear()
+    } else {
+      keys.push((time, " "))
+      played.push(time)
+    }
+  }
+
+  slow = SlowTerminal {
+    delays: delays.map(delay => match delay {
+      :short(ms) => 1ms * ms
+      :long(ms) => 1ms * ms
+    }),
+  }
+
+  expect play_on(slow, keys).race.drum.beats == played.map(at => at - played[0])
 }
