@@ -25,5 +25,5 @@
 - Blades that pull at different times roll the hull, which then loses most of its speed above 7.2 km/h. That begins at about 85% together, and is at its worst by 70%.
 - If the drum stops, the crew paddles on at its own paces and drifts apart. Beats more than two seconds apart set no tempo.
 - Space does nothing after the finish. A race that's given up doesn't count, and a dead heat leaves the old ghost.
-- The race is paused while the program is suspended, or held up for more than a second.
+- The race is paused if the program is stopped for more than a second, as by Ctrl-Z. A slow or stalled terminal only loses frames: the race goes on, and each tap counts from when it arrived.
 - In a small terminal, the ghost's lane and then the stern are cut off. A large one gets larger pixels.

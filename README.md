@@ -29,7 +29,8 @@ The proofs say nothing of a call that panics. Arithmetic, indexes and that time 
 - Mashing or holding the key loses. Scripted drummers race the whole course to check this. They mash and hold from the start line and after coaxing the crew to a sprint, tap several times on a beat, hold the key for a moment on each beat, and limp.
 - A gentle rise carries the crew along. A rush sends late strokes from the bow to the stern, and then blades clash and the boat slows.
 - About five seconds of steady drumming, at any tempo from 45 to the end of the green, brings a scattered crew back. The clashes stop within four seconds, the marks clear within seven, and the boat has nine tenths of its speed within ten. It's tried with an exactly even beat, after generated spells of drumming and on waves that are set up by hand.
+- The race has just the beats that were played, at the times that they arrived, however slow the terminal is to show the frames.
 - The screen can be drawn at any size.
 
 ## The code
-In src/, `drum`, `paddler`, `crew`, `blade` and `boat` make up a `race`, and `timing` judges its strokes. The crew's tuning is at the top of crew.stet. `game` and `ghost` keep the session. `history` says what a race has to be, given its beats, and only the proofs use it. `view` has the keys, `scene` draws the `river` and `boat_art` on a `picture`, and `hud` and `coach` have the words.
+In src/, `drum`, `paddler`, `crew`, `blade` and `boat` make up a `race`, and `timing` judges its strokes. The crew's tuning is at the top of crew.stet. `game` and `ghost` keep the session. `history` says what a race has to be, given its beats, and only the proofs use it. `keyboard` times the keys, `view` says what they do, `scene` draws the `river` and `boat_art` on a `picture`, and `hud` and `coach` have the words.

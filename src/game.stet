@@ -2,7 +2,7 @@
 import ./ghost { Ghost }
 import ./race { Race }
 
-// The screen runs many times a second, so a longer gap means that the program was suspended.
+// The time is noted several times a second, so a longer gap means that the program was suspended.
 const longest_frame = 1s
 
 pub type Stage = ready | racing | finished

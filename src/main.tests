@@ -2,7 +2,6 @@
 import sim
 import sockets { FakeSignals }
 import system { FakeEnv, FakeLog, FakeStdin, FakeStdout }
-import tasks
 import unix { FakeTerminal }
 
 with Env = FakeEnv.new(),
@@ -32,6 +31,13 @@ test "the terminal is put back after SIGTERM" {
   Signals.after(1s, :term)
   _ = main()
   expect Terminal.mode is :normal and Signals.exit_signal == :term
+}
+
+test "the end of the input ends the program" {
+  run_as_written()
+  Stdin.stays_open = false
+  Stdin.after(1s, " ")
+  expect main() == 130 and Terminal.mode is :normal
 }
 
 test "it says so if there's no terminal" {

@@ -4,20 +4,17 @@ import extra/term_ui as ui
 import extra/tui { Run }
 import ./game { Game }
 import ./hud
+import ./keyboard { Input }
 import ./scene
 
 const frame_time = 25ms
 
 // This runs again after every key or timer, so the state only changes inside a handler.
-pub fn show(edit game: Game, palette: ColorSupport) {
-  if ui.every("frame", frame_time) { game.catch_up(ui.elapsed()) }
-  if ui.is_pressed(:char(' ')) {
-    // A beat is timed by its key, and not by the last frame.
-    game.catch_up(ui.elapsed())
-    game.beat()
+pub fn show(edit game: Game, palette: ColorSupport, take_inputs: fn() -> List<Input>) {
+  if ui.every("frame", frame_time) or ui.is_pressed(:char(' ')) or ui.is_pressed(:char('r')) {
+    for input in take_inputs() { play(edit game, input) }
   }
 
-  if ui.is_pressed(:char('r')) { game.restart() }
   if ui.is_pressed(:char('q')) { ui.quit() }
 
   line(hud.status(game))
@@ -28,6 +25,16 @@ pub fn show(edit game: Game, palette: ColorSupport) {
 
   line(hud.tempo_gauge(game))
   line(hud.legend())
+}
+
+// A key takes effect at the time that it arrived, however long ago that was.
+fn play(edit game: Game, input: Input) {
+  game.catch_up(input.time)
+  match input.key {
+    some(:char(' ')) => game.beat()
+    some(:char('r')) => game.restart()
+    else => {}
+  }
 }
 
 // One row that never wraps, so that the river doesn't jump when the words change.

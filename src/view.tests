@@ -1,17 +1,29 @@
 // A Session runs the view with no terminal.
 
-type Player { game: Game = Game.new(), session: ui.Session = ui.Session.new((80, 24)) }
+import ./keyboard { KeyLog }
+
+type Player {
+  game: Game = Game.new(),
+  session: ui.Session = ui.Session.new((80, 24)),
+  log: KeyLog = KeyLog.new(),
+  clock: Duration = 0s,
+}
 
 fn Player.screen(edit self) -> Text {
-  frame =
-    @session.render((edit provider) => with ui.View = edit provider { show(edit @game, :ansi256) })
+  frame = @session.render((edit provider) => with ui.View = edit provider {
+    show(edit @game, :ansi256, () => @log.take_inputs())
+  })
+
   frame.text()
 }
 
 // Presses the keys, and returns the screen as it is `wait` later.
 fn Player.press(edit self, keys: Str, wait: Duration = 0s) -> Text {
+  @log.note(keys, @clock)
   @session.send_keys(keys)
   _ = @screen()
+  @clock += wait
+  @log.note([], @clock)
   @session.advance(wait)
   @screen()
 }
