@@ -2,10 +2,11 @@
 
 ## Open questions
 - The spec doesn't say who the first race is against. There's no best run yet, so it has no ghost.
-- It doesn't say how much easier "easier drumming" is. Here it's any tempo from 45 beats a minute up to what the crew is ready for, which is never less than 80. Easing from a bad rush to a milder one isn't enough.
+- It doesn't say how much easier "easier drumming" is. Here it's any tempo from 45 beats a minute up to what the crew is ready for, which is never less than 80. Easing from a bad rush to a milder one isn't enough, and a beat slower than 30 never brings the crew back, however steady it is.
+- It doesn't say how steady "steady" is. An unsteady hand brings the crew back together, but some marks keep appearing, since each is judged against the beat as it fell. When the gaps vary by about 30 ms, two or three paddlers are marked on average. The other choice is to allow more than 60 ms.
 - It doesn't say how ragged is ragged, or how much faster. Here a crew that stays under 70% together is slower, at any pace, than one that's together at 80. It can still beat a slower one, and a crew that's ragged for only part of a race keeps what it gained in the rest.
 - It doesn't say what mashing or holding loses to. Here a race of it loses to a steady 60, and a stretch of it loses to carrying on in time. In the last two seconds or so it makes little difference either way, since the boat is home before the crew falls apart.
-- A terminal can't tell a held key from taps. A key that repeats just once on each beat is two taps, and counts as drumming if they happen to be evenly spaced.
+- A terminal can't tell a held key from taps. A key that repeats just once on each beat is two taps, and counts as drumming if they happen to be evenly spaced. So does a held key whose repeat is set as slow as a real tempo: at 90 a minute it finishes in 66 s.
 
 ## Rules that must always hold
 1. The boat only gains speed from blades that I can see pulling in the water.

@@ -28,7 +28,7 @@ The proofs say nothing of a call that panics. Arithmetic, indexes and that time 
 - A crew that's together at 80 a minute is faster than one that stays under 70% together, at any pace up to 150. It's tried with generated rhythms, and generated spreads of the blades.
 - Mashing or holding the key loses. Scripted drummers race the whole course to check this. They mash and hold from the start line and after coaxing the crew to a sprint, tap several times on a beat, hold the key for a moment on each beat, and limp.
 - A gentle rise carries the crew along. A rush sends late strokes from the bow to the stern, and then blades clash and the boat slows.
-- About five seconds of steady drumming, at any tempo from 45 to the end of the green, brings a scattered crew back. The clashes stop within four seconds, the marks clear within seven, and the boat has nine tenths of its speed within ten. It's tried with an exactly even beat, after generated spells of drumming and on waves that are set up by hand.
+- About five seconds of steady drumming, at any tempo from 45 to the end of the green, brings a scattered crew back. The clashes stop within four seconds, the marks clear within seven, and the boat has nine tenths of its speed within ten. It's tried with an exactly even beat, after generated spells of drumming and on waves that are set up by hand. With gaps that are off by up to 40 ms, at 45 to 80, the crew is together and clear of clashes within five seconds, though marks still come and go.
 - The race has just the beats that were played, at the times that they arrived, however slow the terminal is to show the frames.
 - The screen can be drawn at any size.
 

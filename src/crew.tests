@@ -163,6 +163,33 @@ test "whatever was played, any tempo that the crew is ready for brings it back" 
   practice.expect_recovery(45 + (practice.crew.ready_tempo / per_minute - 45) * effort / 100)
 }
 
+type Wobble = Int where -40 <= it <= 40
+type EasyTempo = Int where 45 <= it <= 80
+
+// Marks still come and go here, and rightly, since the crew can't foresee a beat that's off.
+test "an unsteady hand brings a scattered crew back too" (
+  rush: Tempo,
+  seconds: Seconds,
+  tempo: EasyTempo,
+  wobbles: [Wobble; 7],
+) {
+  var practice = Practice {}, count = 0
+  practice.play(rush, 1s * seconds)
+  start = practice.now
+  while practice.now - start < 10s {
+    practice.drum.strike(practice.now)
+    for _ in 0..(1m / tempo + 1ms * wobbles[count % wobbles.size]) / tick {
+      practice.rest(tick)
+      if practice.now - start >= 5s {
+        expect not blades_of(practice.crew).any(each => each.is_clashing)
+        expect practice.crew.togetherness() >= 80
+      }
+    }
+
+    count += 1
+  }
+}
+
 // The drum once took the change from the pause to the steady beat for a wobble, and smoothed it so
 // slowly that the marks stayed for ten seconds.
 test "a slow beat clears the marks after a pause of any length" {
