@@ -13,14 +13,14 @@ It's best in a terminal of at least 80 by 24 with 256 colors, and also works wit
 | r | Goes back to the start line |
 | q | Quits |
 
-Begin with the blinking drum, at 75 beats a minute, and add one or two a second. The green part of the gauge is what the crew is ready for, and it grows while you keep the needle near its end. Paddlers are marked `L` if they're late and `E` if they're early, and `*` is a clash of blades. If the crew scatters, ease back into the green and hold steady. Under 55 seconds is good, and under 50 is hard.
+Begin with the blinking drum, at 75 beats a minute, and add about one a second. The green part of the gauge is what the crew is ready for, and it grows while you keep the needle near its end. Paddlers are marked `L` if they're late and `E` if they're early, and `*` is a clash of blades. If the crew scatters, ease back into the green and hold steady. Under 55 seconds is good, and under 50 is hard.
 
 ## What's proved
-- In every tick of a race, the boat is driven by the crew's own blades and by nothing else. It gains no more speed than the blades that are in the water and clear of the others could give it alone, and a lifted or clashing blade never helps. It never drifts backward, and a tap by itself moves neither the boat nor a paddle. That the screen shows those same blades is only tested.
+- In every tick of a race, the boat is driven by the crew's own blades and by nothing else. It gains no more speed than the blades that are in the water and clear of the others could give it alone, and a lifted or clashing blade never helps. It never drifts backward, and a tap by itself moves neither the boat nor a paddle. That the screen shows those same blades, and that clashes and raggedness slow the boat, is only tested.
 - A stroke is timed by the tick in which its blade enters the water. It's judged late or early exactly when it was more than 60 ms after or before the nearest beat played, and no beat still to come could be nearer. The mark that the screen is given is the verdict on the paddler's last stroke as soon as that's certain, and until then on the one before. There's no verdict only while neither is certain. Timing the keys and drawing the marks are only tested.
 - The best run is the fastest finished race of the session, and it's the one that the ghost is given. The ghost keeps up with the player's clock, has every paddle and the boat where they were at that time in its race, and finishes in the same time. Drawing it is only tested.
 - A beat that comes 750 ms or more after the one before, which is 80 a minute or slower, never alarms the crew. While the crew hears a tempo that it's ready for, everyone's fluster fades in every tick.
-- Nobody is more flustered than the paddler ahead of them. A heard tempo of 175 or more alarms the crew fully however far it was coaxed, and one of 300 or more flusters everyone at once. What fluster does to the strokes is only tested.
+- Nobody is more flustered than the paddler ahead of them. A heard tempo of 175 or more alarms the crew fully however far it was coaxed, and one of 300 or more flusters everyone at once. That a lesser rush flusters anyone, and what fluster does to the strokes, is only tested.
 
 The proofs say nothing of a call that panics. Arithmetic, indexes and that time never runs backward are checked at run time.
 
@@ -33,4 +33,4 @@ The proofs say nothing of a call that panics. Arithmetic, indexes and that time 
 - The screen can be drawn at any size.
 
 ## The code
-In src/, `drum`, `paddler`, `crew`, `blade` and `boat` make up a `race`, and `timing` judges its strokes. The crew's tuning is at the top of crew.stet. `game` and `ghost` keep the session. `history` says what a race has to be, given its beats, and only the proofs use it. `keyboard` times the keys, `view` says what they do, `scene` draws the `river` and `boat_art` on a `picture`, and `hud` and `coach` have the words.
+In src/, `drum`, `paddler`, `crew`, `blade` and `boat` make up a `race`, and `timing` judges its strokes. The tuning is at the top of crew.stet and boat.stet. `game` and `ghost` keep the session. `history` says what a race has to be, given its beats, and only the proofs use it. `keyboard` times the keys, `view` says what they do, `scene` draws the `river` and `boat_art` on a `picture`, and `hud` and `coach` have the words.
