@@ -200,6 +200,40 @@ test "a slow beat clears the marks after a pause of any length" {
   practice.expect_recovery(each(45, 50, 55))
 }
 
+test "an even 45 clears the marks after a gap of 1.1 s" {
+  var practice = Practice {}
+  practice.play(130, 5s)
+  practice.drum.strike(practice.now)
+  practice.rest(1100ms)
+  practice.expect_recovery(45)
+}
+
+// Drums at `tempo` with taps that miss by `offs_ms`, over and over. Expects the crew to be together
+// and clear of clashes within five seconds, and to stay so.
+fn Practice.expect_recovery_by_hand(edit self, tempo: Int, offs_ms: [Int]) {
+  start = @now
+  var count = 0
+  while @now - start < 12s {
+    @drum.strike(@now)
+    count += 1
+    tap = start + 1m * count / tempo + 1ms * (offs_ms[count % offs_ms.size] - offs_ms[0])
+    while @now + tick <= tap {
+      @rest(tick)
+      if @now - start >= 5s {
+        expect not blades_of(@crew).any(each => each.is_clashing)
+        expect @crew.togetherness() >= 80
+      }
+    }
+  }
+}
+
+test "easing off to 75 brings the crew back, with taps 30 ms late and early in turn" {
+  var practice = Practice {}
+  practice.play(130, 5s)
+  off = each(30, -30)
+  practice.expect_recovery_by_hand(75, [off, -off])
+}
+
 // A twist of 50 puts every bench half a stroke from the next, and one of 10 is a wave that's as
 // long as the boat. Those are where neighbors could hold each other out of time.
 test "easy drumming undoes any wave in the crew" {

@@ -264,3 +264,70 @@ test "as the tempo climbs too fast, late marks begin at the bow and spread to th
   expect times[0] + 1s < times[10] and times[10] + 1s < times[18]
   expect times[1] + 1s < times[11] and times[11] + 1s < times[19]
 }
+
+// The README's advice: begin at 75, and add one a second up to 120. The taps miss by `offs_ms`,
+// over and over, and one that's off doesn't move the ones after it. Calls `watch` after every tick
+// from five seconds in.
+fn rise(offs_ms: [Int], watch: fn(Race)) -> Race {
+  var race = Race.new(), due = 0s, count = 0
+  while not race.is_finished() {
+    race.beat()
+    count += 1
+    due += 1us * (1m.micros() * 1s.micros() / min(75s + due, 120s).micros())
+
+    // The race's clock starts at the first tap, even if that was off.
+    tap = due + 1ms * (offs_ms[count % offs_ms.size] - offs_ms[0])
+    while not race.is_finished() and race.stepped_to + tick <= tap {
+      race.run_until(race.stepped_to + tick)
+      if race.now >= 5s { watch(race) }
+    }
+
+    race.run_until(tap)
+  }
+
+  race
+}
+
+fn expect_crew_to_follow_rise(offs_ms: [Int]) {
+  race = rise(offs_ms, seen => {
+    expect seen.crew.togetherness() >= 80
+    expect not blades_of(seen.crew).any(each => each.is_clashing)
+  })
+
+  expect race.now < 60s
+}
+
+test "with even taps, the rise and a steady 60 or 80 keep their times" {
+  expect 57730ms <= rise([0], _ => {}).now <= 58130ms
+  expect (run(:steady(60)).now - 97900ms).abs() <= 200ms
+  expect (run(:steady(80)).now - 73490ms).abs() <= 200ms
+}
+
+test "the crew follows the rise when every second tap is 50 ms late" {
+  expect_crew_to_follow_rise([0, 50])
+}
+
+test "the crew follows the rise when taps are on time, 30 ms late and 30 ms early" {
+  expect_crew_to_follow_rise([0, 30, -30])
+}
+
+test "the rise takes under a minute when two taps in four are 40 ms off" {
+  expect rise([0, 0, 40, -40], _ => {}).now < 60s
+}
+
+test "going straight from 80 to 120 makes strokes late, blades clash and the boat slow" {
+  var race = Race.new(), most_late = 0, has_clashed = false
+  race.play(80, 10500ms, _ => {})
+  cruising_speed = race.boat.speed
+
+  race.play(120, 1500ms, seen => {
+    has_clashed = has_clashed or blades_of(seen.crew).any(each => each.is_clashing)
+    late = seen.crew.paddlers.count(each => each.timing(seen.drum.beats, seen.now) == :late)
+    most_late = max(most_late, late)
+  })
+
+  expect most_late >= 10 and has_clashed
+
+  race.play(120, 4500ms, _ => {})
+  expect race.boat.speed < cruising_speed / 2
+}
