@@ -2,7 +2,7 @@
 //
 // They're numbered from the bow, with the even numbers on the left. So `n / 2` is a paddler's
 // bench, and `n - 2` sits in front of them.
-import ./drum { Cue, cue_after }
+import ./drum { Cue, cue_after, ends_steadily }
 import ./paddler { Fluster, Paddler, Temperament, full_fluster }
 import ./units { cycle, lag, per_minute }
 
@@ -155,6 +155,21 @@ pub fn Crew.rush(self, cue: Cue?) -> Fluster {
 // Whatever was played before, one beat at 80 a minute or slower ends the alarm.
 pub proof fn an_easy_beat_never_alarms(crew: Crew, beats: [Duration], now: Duration) {
   require beats.size >= 2 and beats[beats.size - 1] - beats[beats.size - 2] >= 750ms
+
+  claim crew.rush(cue_after(beats, now)) == 0
+}
+
+// Whatever was played before, nine taps of a steady hand are never taken for a rush, at any tempo
+// from 45 to 120 that the crew is ready for.
+pub proof fn a_steady_hand_never_alarms(
+  crew: Crew,
+  beats: [Duration],
+  period: Duration,
+  misses: [Duration],
+  now: Duration,
+) {
+  require 500ms <= period <= 1m / 45 and 1m * per_minute / period <= crew.ready_tempo
+  require ends_steadily(beats, 9, period, misses)
 
   claim crew.rush(cue_after(beats, now)) == 0
 }

@@ -1,6 +1,7 @@
 import ./blade { blades_of }
 import ./boat { Boat, meter }
 import ./drum { Drum }
+import ./drummers { SteadyHand }
 import ./timing { Timing }
 import ./units { tick }
 
@@ -144,23 +145,29 @@ fn Practice.expect_recovery(edit self, tempo: Int) {
   expect @crew.togetherness() >= 85
 }
 
+fn Practice.go_through(edit self, spells: [Spell]) {
+  for spell in spells {
+    match spell {
+      :play(tempo, seconds) => @play(tempo, 1s * seconds)
+      :coax(seconds) => for _ in 0..seconds * 2 { @play(@crew.ready_tempo / per_minute, 1s) }
+      :rest(seconds) => @rest(1s * seconds)
+    }
+  }
+}
+
+// A tempo from 45 up to what the crew is ready for.
+fn Practice.easier_tempo(self, effort: Percent) -> Int {
+  45 + (@crew.ready_tempo / per_minute - 45) * effort / 100
+}
+
 test "whatever was played, any tempo that the crew is ready for brings it back" (
   spells: [Spell; 5],
   effort: Percent,
 ) {
   set_time_limit(120s)
   var practice = Practice {}
-  for spell in spells {
-    match spell {
-      :play(tempo, seconds) => practice.play(tempo, 1s * seconds)
-      :coax(seconds) => for _ in 0..seconds * 2 {
-        practice.play(practice.crew.ready_tempo / per_minute, 1s)
-      }
-      :rest(seconds) => practice.rest(1s * seconds)
-    }
-  }
-
-  practice.expect_recovery(45 + (practice.crew.ready_tempo / per_minute - 45) * effort / 100)
+  practice.go_through(spells)
+  practice.expect_recovery(practice.easier_tempo(effort))
 }
 
 type Wobble = Int where -40 <= it <= 40
@@ -232,6 +239,35 @@ test "easing off to 75 brings the crew back, with taps 30 ms late and early in t
   practice.play(130, 5s)
   off = each(30, -30)
   practice.expect_recovery_by_hand(75, [off, -off])
+}
+
+test "whatever was played, any steady hand brings the crew back at a tempo that it's ready for" (
+  spells: [Spell; 5],
+  effort: Percent,
+  hand: SteadyHand,
+) {
+  set_time_limit(120s)
+  var practice = Practice {}
+  practice.go_through(spells)
+  practice.expect_recovery_by_hand(practice.easier_tempo(effort), hand)
+}
+
+test "a steady hand brings a crew back at the end of the green, however far it was coaxed" {
+  var practice = Practice {}
+  practice.go_through(List.filled(each(1, 2, 4), Spell.coax(6)))
+  practice.play(200, 3s)
+  hand: List<Int> = each([30, -30], [-30, 30], [0, 30, -30], [30, 30, -30], [30, -30, -30, 30])
+  practice.expect_recovery_by_hand(practice.easier_tempo(100), hand)
+}
+
+// The pause is too far from the beat to be smoothed over, but the hand has played the beat lately.
+test "a slow beat clears the marks after a stumble and a pause" {
+  var practice = Practice {}
+  practice.play(45, 8s)
+  practice.play(170, 350ms)
+  practice.drum.strike(practice.now)
+  practice.rest(10ms * each(118..150))
+  practice.expect_recovery(45)
 }
 
 // A twist of 50 puts every bench half a stroke from the next, and one of 10 is a wave that's as

@@ -36,6 +36,21 @@ pub spec fn cue_after(beats: [Duration], now: Duration) -> Cue? {
   cue_since(try beats.last(), try interval_after(beats), now)
 }
 
+// The last `taps` beats are each within 30 ms of an even beat, and `misses` says by how much.
+pub spec fn ends_steadily(
+  beats: [Duration],
+  taps: Int,
+  period: Duration,
+  misses: [Duration],
+) -> Bool {
+  taps <= beats.size
+    and misses.size == beats.size
+    and (every n in beats.size - taps..beats.size { -30ms <= misses[n] <= 30ms })
+    and every n in beats.size - taps + 1..beats.size {
+      beats[n] - beats[n - 1] == period + misses[n] - misses[n - 1]
+    }
+}
+
 pub fn Drum.new() -> Drum { Drum {} }
 
 // Two taps at the same instant are one beat.

@@ -23,3 +23,22 @@ test "the rhythm carries over one missed beat, and then fades" {
 }
 
 test "two taps at once are one beat" { expect played([0, 500, 500]) == played([0, 500]) }
+
+type Gap = Int where 1 <= it <= 2000
+
+// The tempo that's heard at the last beat, if these are the gaps between the beats.
+fn tempo_after(gaps_ms: [Int]) -> Size? {
+  beats_ms = List.filled_by(gaps_ms.size + 1, n => gaps_ms[..n].sum())
+  played(beats_ms).cue(1ms * gaps_ms.sum())?.tempo
+}
+
+test "after an even beat, any change of 80 ms or more is heard at once" (usual: Gap, gap: Gap) {
+  if (gap - usual).abs() >= 80 {
+    expect tempo_after([usual, usual, usual, usual, usual, gap]) == tempo_after([gap])
+  }
+}
+
+test "a rush from 80 to 90 or more is heard at once" {
+  gap = each(600..=670)
+  expect tempo_after([750, 750, 750, 750, 750, gap]) == tempo_after([gap])
+}

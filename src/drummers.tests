@@ -23,6 +23,10 @@ pub type Drummer =
   // Plays these gaps over and over.
   | repeating(gaps: List<Duration>)
 
+// How many ms each tap is from when it was due, over and over.
+pub type SteadyHand = List<Miss> where 1 <= it.size <= 12
+pub type Miss = Int where -30 <= it <= 30
+
 // A held key repeats this often.
 const key_repeat = 33ms
 

@@ -1,4 +1,5 @@
-import ./drummers { Drummer, drum_on, run }
+import random
+import ./drummers { Drummer, SteadyHand, drum_on, run }
 import ./ghost { Ghost }
 import ./units { per_minute }
 
@@ -313,6 +314,30 @@ test "the crew follows the rise when taps are on time, 30 ms late and 30 ms earl
 
 test "the rise takes under a minute when two taps in four are 40 ms off" {
   expect rise([0, 0, 40, -40], _ => {}).now < 60s
+}
+
+test "the crew follows the rise with any steady hand" (hand: SteadyHand) {
+  set_time_limit(120s)
+  expect_crew_to_follow_rise(hand)
+}
+
+// A drawn hand seldom stays at its limits, which is where the gaps swing the most.
+test "the crew follows the rise with every short pattern of taps that are 30 ms off" {
+  set_time_limit(120s)
+  size = each(2..=5)
+  pattern = each(0..1 << (size - 1))
+  expect_crew_to_follow_rise(List.filled_by(size, n => if (pattern >> n) % 2 == 0 {
+    30
+  } else {
+    -30
+  }))
+}
+
+test "a steady hand with no pattern is never taken for a rush on the rise" (seed: u8) {
+  set_time_limit(120s)
+  var rng = random.new(seed)
+  hand = List.filled_by(120, _ => 30 * rng.between(-1, 1))
+  expect rise(hand, seen => { expect seen.crew.rush(seen.cue()) == 0 }).now < 60s
 }
 
 test "going straight from 80 to 120 makes strokes late, blades clash and the boat slow" {
