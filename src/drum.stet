@@ -7,9 +7,19 @@ const longest_interval = 2s
 // A fast rhythm still rings for this long, so that the gaps in a mashed key don't count as rests.
 const shortest_echo = 600ms
 
-// However slow the beat is, a larger change than this is meant. Smoothing it away would take many
-// long beats, and leave the crew out of time meanwhile.
+// However slow the beat is, no more of a change than this is smoothed away. A larger one would take
+// many long beats, and leave the crew out of time meanwhile.
 const widest_wobble = 80ms
+
+// A steady hand's taps are up to 30 ms off, so its gaps can be 120 ms apart, or a little more while
+// the tempo is changing.
+const widest_swing = 130ms
+
+// No steady hand leaves a shorter gap, even at a sprint.
+const shortest_swing_gap = 340ms
+
+// The crew has this many beats in mind as it hears one, counting that one.
+const remembered_beats = 6
 
 // What the drum asks for at one moment: this tempo, and to be this far through the stroke.
 pub data Cue { tempo: Size, phase: Phase }
@@ -28,7 +38,7 @@ pub type Drum { pub readonly beats: List<Duration> = [], interval: Interval? = n
 spec fn interval_after(beats: [Duration]) -> Interval? {
   if beats.size < 2 { return none }
   earlier = beats[..beats.size - 1]
-  heard_interval(interval_after(earlier), beats[beats.size - 1] - beats[beats.size - 2])
+  heard_interval(interval_after(earlier), beats.last_items(remembered_beats))
 }
 
 // What a drum that has played `beats` asks for.
@@ -60,22 +70,41 @@ pub fn Drum.strike(edit self, now: Duration) {
   // Every tap is kept as it was played, and no beat is made up.
   claim @beats == old @beats + [now] or (@beats == old @beats and @beats.last() == now)
 
-  if @beats.last() is some(last) {
-    if last == now { return }
-    @interval = heard_interval(@interval, now - last)
-  }
+  if @beats.last() == now { return }
 
   @beats.push(now)
+  if @beats.size >= 2 {
+    @interval = heard_interval(@interval, @beats.last_items(remembered_beats))
+  }
 }
 
 // The crew hears through the wobble of a human hand, but takes a large change at its word.
-fn heard_interval(before: Interval?, gap: Duration) -> Interval? {
-  if before is some(usual) and (gap - usual).abs() < min(usual / 5, widest_wobble) {
-    Interval.of((usual * 2 + gap) / 3)
+// `recent` ends with the beat that it's hearing.
+fn heard_interval(before: Interval?, recent: [Duration]) -> Interval? {
+  gap = gap_before(recent, recent.size - 1)
+  if before is some(usual) and is_wobble(gap, usual, recent) {
+    Interval.of((usual.clamp(gap - widest_wobble, gap + widest_wobble) * 2 + gap) / 3)
   } else {
     Interval.of(gap)
   }
 }
+
+// A tap that's off makes one gap long and the next one short, so an uneven hand can swing a long
+// way from the usual gap. But it swings back to gaps that it has played lately, and a new tempo
+// doesn't.
+fn is_wobble(gap: Duration, usual: Interval, recent: [Duration]) -> Bool {
+  change = (gap - usual).abs()
+  if change < min(usual / 5, widest_wobble) { return true }
+  if change > widest_swing or gap < shortest_swing_gap { return false }
+
+  for n in 1..recent.size - 1 {
+    if (gap - gap_before(recent, n)).abs() < widest_wobble { return true }
+  }
+
+  false
+}
+
+fn gap_before(beats: [Duration], n: Int) -> Duration { beats[n] - beats[n - 1] }
 
 // Returns none until two beats have set a rhythm, and again once the drum has fallen silent.
 pub fn Drum.cue(self, now: Duration) -> Cue? {
