@@ -2,7 +2,7 @@
 //
 // They're numbered from the bow, with the even numbers on the left. So `n / 2` is a paddler's
 // bench, and `n - 2` sits in front of them.
-import ./drum { Cue, cue_after, ends_steadily }
+import ./drum { Cue, cue_after, ends_steadily, hears_a_steady_hand }
 import ./paddler { Fluster, Paddler, Temperament, full_fluster }
 import ./units { cycle, lag, per_minute }
 
@@ -172,6 +172,8 @@ pub proof fn a_steady_hand_never_alarms(
   require ends_steadily(beats, 9, period, misses)
 
   claim crew.rush(cue_after(beats, now)) == 0
+
+  hears_a_steady_hand(beats, period, misses, now)
 }
 
 // The drum pulls at full strength on anyone who's a sixth of a stroke out or more, so nobody can

@@ -81,7 +81,7 @@ pub fn Drum.strike(edit self, now: Duration) {
 // The crew hears through the wobble of a human hand, but takes a large change at its word.
 // `recent` ends with the beat that it's hearing.
 fn heard_interval(before: Interval?, recent: [Duration]) -> Interval? {
-  gap = gap_before(recent, recent.size - 1)
+  gap = recent[recent.size - 1] - recent[recent.size - 2]
   if before is some(usual) and is_wobble(gap, usual, recent) {
     Interval.of((usual.clamp(gap - widest_wobble, gap + widest_wobble) * 2 + gap) / 3)
   } else {
@@ -97,14 +97,8 @@ fn is_wobble(gap: Duration, usual: Interval, recent: [Duration]) -> Bool {
   if change < min(usual / 5, widest_wobble) { return true }
   if change > widest_swing or gap < shortest_swing_gap { return false }
 
-  for n in 1..recent.size - 1 {
-    if (gap - gap_before(recent, n)).abs() < widest_wobble { return true }
-  }
-
-  false
+  any n in 1..recent.size - 1 { (gap - (recent[n] - recent[n - 1])).abs() < widest_wobble }
 }
-
-fn gap_before(beats: [Duration], n: Int) -> Duration { beats[n] - beats[n - 1] }
 
 // Returns none until two beats have set a rhythm, and again once the drum has fallen silent.
 pub fn Drum.cue(self, now: Duration) -> Cue? {
@@ -118,4 +112,49 @@ fn cue_since(beat: Duration, interval: Interval, now: Duration) -> Cue? {
   if since_beat >= max(interval * 2, shortest_echo) { return none }
 
   Cue { tempo: 1m * per_minute / interval, phase: (since_beat * cycle / interval).floor_mod(cycle) }
+}
+
+// Whatever was played before, nine taps of a steady hand are heard as nearly the beat that it
+// meant.
+pub proof fn hears_a_steady_hand(
+  beats: [Duration],
+  period: Duration,
+  misses: [Duration],
+  now: Duration,
+) {
+  require 500ms <= period <= 1m / 45 and ends_steadily(beats, 9, period, misses)
+
+  claim if cue_after(beats, now) is some(cue) {
+    cue.tempo <= 1m * per_minute / period + 8 * per_minute
+  }
+
+  closes_in(beats, 9, period, misses)
+}
+
+// The heard gap is out by a third of the last tap's miss, and by a rest that shrinks with each tap.
+// This is the most that three times that rest can be. It shrinks little at the fifth tap, which is
+// the last that can be taken at its word.
+spec fn most_drift(taps: Int) -> Duration {
+  match taps {
+    2 => 311ms
+    3 => 218ms
+    4 => 156ms
+    5 => 151ms
+    6 => 111ms
+    7 => 85ms
+    8 => 67ms
+    else => 55ms
+  }
+}
+
+proof fn closes_in(beats: [Duration], taps: Int, period: Duration, misses: [Duration]) {
+  require 500ms <= period <= 1m / 45 and 2 <= taps <= 9
+  require ends_steadily(beats, taps, period, misses)
+
+  claim interval_after(beats) is some(heard)
+    and ((heard - period) * 3 - misses[beats.size - 1]).abs() <= most_drift(taps)
+
+  if taps > 2 {
+    closes_in(beats[..beats.size - 1], taps - 1, period, misses[..beats.size - 1])
+  }
 }
