@@ -325,12 +325,8 @@ test "the crew follows the rise with any steady hand" (hand: SteadyHand) {
 test "the crew follows the rise with every short pattern of taps that are 30 ms off" {
   set_time_limit(120s)
   size = each(2..=5)
-  pattern = each(0..1 << (size - 1))
-  expect_crew_to_follow_rise(List.filled_by(size, n => if (pattern >> n) % 2 == 0 {
-    30
-  } else {
-    -30
-  }))
+  late_bits = each(0..1 << size)
+  expect_crew_to_follow_rise(List.filled_by(size, n => (late_bits >> n) % 2 * 60 - 30))
 }
 
 test "a steady hand with no pattern is never taken for a rush on the rise" (seed: u8) {
