@@ -13,13 +13,19 @@ It's best in a terminal of at least 80 by 24 with 256 colors, and also works wit
 | r | Goes back to the start line |
 | q | Quits |
 
-Begin with the blinking drum, at 75 beats a minute, and add about one a second. The green part of the gauge is what the crew is ready for, and it grows while you keep the needle near its end. Paddlers are marked `L` if they're late and `E` if they're early, and `*` is a clash of blades. If the crew scatters, ease back into the green and hold steady. Under 55 seconds is good, and under 50 is hard.
+Begin with the blinking drum, at 75 beats a minute, and add about one a second. Your taps can be up to 30 ms early or late, and the crew will still come with you. The green part of the gauge is what the crew is ready for, and it grows while you keep the needle near its end. Paddlers are marked `L` if they're late and `E` if they're early, and `*` is a clash of blades. If the crew scatters, ease back into the green and hold steady. Under 55 seconds is good, and under 50 is hard.
+
+## Limits
+- A terminal can't tell a held key from taps, so a key that repeats at a playable tempo counts as drumming.
+- A very large terminal can delay a tap while a frame is worked out: by about 13 ms at 500 by 140, and 40 ms at 1000 by 280.
+- A beat that's slower than 45 a minute may not bring a scattered crew back.
 
 ## What's proved
 - In every tick of a race, the boat is driven by the crew's own blades and by nothing else. It gains no more speed than the blades that are in the water and clear of the others could give it alone, and a lifted or clashing blade never helps. It never drifts backward, and a tap by itself moves neither the boat nor a paddle. That the screen shows those same blades, and that clashes and raggedness slow the boat, is only tested.
 - A stroke is timed by the tick in which its blade enters the water. It's judged late or early exactly when it was more than 60 ms after or before the nearest beat played, and no beat still to come could be nearer. The mark that the screen is given is the verdict on the paddler's last stroke as soon as that's certain, and until then on the one before. There's no verdict only while neither is certain. Timing the keys and drawing the marks are only tested.
 - The best run is the fastest finished race of the session, and it's the one that the ghost is given. The ghost keeps up with the player's clock, has every paddle and the boat where they were at that time in its race, and finishes in the same time. Drawing it is only tested.
 - A beat that comes 750 ms or more after the one before, which is 80 a minute or slower, never alarms the crew. While the crew hears a tempo that it's ready for, everyone's fluster fades in every tick.
+- Whatever was played before, the crew isn't alarmed once the last nine taps are each within 30 ms of an even beat, at a tempo from 45 to 120 that it's ready for. A tempo that's rising or faster than that, and that the crew then stays together, are only tested.
 - Nobody is more flustered than the paddler ahead of them. A heard tempo of 175 or more alarms the crew fully however far it was coaxed, and one of 300 or more flusters everyone at once. That a lesser rush flusters anyone, and what fluster does to the strokes, is only tested.
 
 The proofs say nothing of a call that panics. Arithmetic, indexes and that time never runs backward are checked at run time.
@@ -27,8 +33,9 @@ The proofs say nothing of a call that panics. Arithmetic, indexes and that time 
 ## What's only tested
 - A crew that's together at 80 a minute is faster than one that stays under 70% together, at any pace up to 150. It's tried with generated rhythms, and generated spreads of the blades.
 - Mashing or holding the key loses. Scripted drummers race the whole course to check this. They mash and hold from the start line and after coaxing the crew to a sprint, tap several times on a beat, hold the key for a moment on each beat, and limp.
-- A gentle rise carries the crew along. A rush sends late strokes from the bow to the stern, and then blades clash and the boat slows.
-- About five seconds of steady drumming, at any tempo from 45 to the end of the green, brings a scattered crew back. The clashes stop within four seconds, the marks clear within seven, and the boat has nine tenths of its speed within ten. It's tried with an exactly even beat, after generated spells of drumming and on waves that are set up by hand. With gaps that are off by up to 40 ms, at 45 to 80, the crew is together and clear of clashes within five seconds, though marks still come and go.
+- A gentle rise carries the crew along. From 75 to 120, with taps that are up to 30 ms off, the race takes under a minute, and after five seconds the crew stays 80% together with no clash. It's tried with generated hands, and with every pattern of up to five taps that are each 30 ms early or late.
+- A rush sends late strokes from the bow to the stern, and then blades clash and the boat slows.
+- About five seconds of steady drumming, at any tempo from 45 to the end of the green, brings a scattered crew back. The clashes stop within four seconds, the marks clear within seven, and the boat has nine tenths of its speed within ten. It's tried with an exactly even beat, after generated spells of drumming and on waves that are set up by hand. With taps that are up to 30 ms off at any of those tempos, or gaps that are off by up to 40 ms at 45 to 80, the crew is together and clear of clashes within five seconds, though marks still come and go.
 - The race has just the beats that were played, at the times that they arrived, however slow the terminal is to show the frames.
 - The screen can be drawn at any size.
 
