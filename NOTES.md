@@ -1,7 +1,7 @@
 # Notes
 
 ## Open questions
-None.
+- What should g do on the card that says I've won the regatta, or that I'm out? That regatta is over, so for now g begins a new one, and r goes back to the ghost.
 
 ## Rules that must always hold
 1. The boat only gains speed from blades that I can see pulling in the water.
@@ -9,7 +9,10 @@ None.
 3. If I raise the tempo gently, the crew comes with me, even if my taps are up to 30 ms off. If I rush, late strokes spread down the boat, blades clash and we slow down.
 4. A paddler who's marked early or late really was, against the nearest beat that I played.
 5. However scattered the crew is, a few seconds of steady, easier drumming brings it back.
-6. The ghost is my fastest finished race of this session, stroke for stroke.
+6. The ghost is my fastest finished race of this session, stroke for stroke. A regatta race that I finish counts, won or lost, and a rival's run never does.
+7. A rival races by my rules, and takes no notice of me. Its speed comes from its own strokes, and if I played its beats we'd tie.
+8. I win the regatta only by beating all four rivals in order, with one loss at most.
+9. The times on the card are the ones that the boats really made.
 
 ## Other rules
 - A hand is steady if every tap is within 30 ms of when it was due, early or late, in any pattern. On a rise from 75 to 120, by one a second, it finishes in under 60 s. From five seconds in, the crew is at least 80% together and no blades clash.
@@ -27,5 +30,12 @@ None.
 - Blades that pull at different times roll the hull, which then loses most of its speed above 7.2 km/h. That begins at about 85% together, and is at its worst by 70%.
 - If the drum stops, the crew paddles on at its own paces and drifts apart. Beats more than two seconds apart set no tempo.
 - Space does nothing after the finish. A race that's given up doesn't count, and a dead heat leaves the old ghost.
-- The race is paused if the program is stopped for more than a second, as by Ctrl-Z. A slow or stalled terminal only loses frames: the race goes on, and each tap counts from when it arrived.
-- In a small terminal, the ghost's lane and then the stern are cut off. A large one gets larger pixels.
+- The race is paused, for both boats, if the program is stopped for more than a second, as by Ctrl-Z. A slow or stalled terminal only loses frames: the race goes on, and each tap counts from when it arrived.
+- A rival's first beat falls with mine. After a beat at t seconds, its next comes 60 / tempo seconds later, rounded down to a microsecond. The Mill Ducks' tempo is 80. The Firecrackers' is 80 + 2t before 20 s, then 150 before 25 s, then 90. The Herons' is 75 + t, up to 120. The Golden Dragons' is 80 + 1.2t, up to 125.
+- A rival is a solid boat in its own colors, in the ghost's lane. Its clashes are shown, but only my paddlers get early and late marks.
+- The status line gives the gap to the rival, by name, until it has finished. I then race on to the line. If I finish or give up first, the other boat stops where it is.
+- During a race, g does nothing. At a regatta's start line, r does nothing. Giving up is a loss, and its card has no table and no margin.
+- A regatta's start card names the round and the rival, and says whether I've used my second chance. Its finish card says who won, by how much, and what comes next.
+- The strip marks my boat with Y, and the other with G or R. If they'd share a cell, they're shown side by side, with the leader in front, or mine if we're level.
+- The finish card's table has the time when each boat first got to 50, 100, 150 and 200 m, and how far I was ahead or behind. If I finish first, the other boat's times are those that it would have gone on to make. "Together" is my crew's average over the time that those 50 m took.
+- At 80 by 24, everything fits, and no card hides my boat. A smaller terminal loses the strip and the table before the result, and the ghost's lane and then the stern are cut off. A large one gets larger pixels.
