@@ -4,6 +4,7 @@ import ./boat { Boat, meter }
 import ./crew { Crew }
 import ./drum { Cue, Drum }
 import ./history { snapshot_at }
+import ./splits { Splits }
 import ./timing { Timing }
 import ./units { tick }
 
@@ -13,6 +14,7 @@ pub type Race {
   pub readonly drum: Drum = Drum.new(),
   pub readonly crew: Crew = Crew.new(),
   pub readonly boat: Boat = Boat.new(),
+  pub readonly splits: Splits = Splits.new(),
   // The time since the start, which stops at the finish line.
   pub readonly now: Duration = 0s,
   // The end of the last whole tick. Beats keep their exact times, which fall between ticks.
@@ -87,6 +89,7 @@ pub fn Race.run_until(edit self, time: Duration) {
     @crew.step(@drum.cue(@stepped_to), @stepped_to + tick)
     @boat.step(blades_of(@crew))
     @stepped_to += tick
+    @splits.note(@stepped_to, @boat.distance, @crew.togetherness())
   }
 
   @now = if is_past_the_line(@boat) { @stepped_to } else { time }
