@@ -2,6 +2,7 @@
 import colors { ColorSupport }
 import extra/term_ui as ui
 import extra/tui { Run }
+import ./card
 import ./game { Game }
 import ./hud
 import ./keyboard { Input }
@@ -20,7 +21,7 @@ pub fn show(edit game: Game, palette: ColorSupport, take_inputs: fn() -> List<In
   line(hud.status(game))
   ui.canvas((edit frame) => {
     scene.paint(edit frame, game, palette)
-    hud.paint_card(edit frame, hud.card(game))
+    card.paint(edit frame, card.of(game))
   })
 
   line(hud.tempo_gauge(game))
