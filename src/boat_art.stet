@@ -45,6 +45,10 @@ const bench_length = 4
 const hull_half_width = 4
 pub const boat_length = stern[0].size + benches * bench_length + bow[0].size
 
+// A paddle in the water reaches this far out from the hull, and so `half_span` from the keel.
+const paddle_length = 5
+pub const half_span = hull_half_width + paddle_length
+
 // How many pixels a blade swings each way. Blades that clash are then close enough to touch.
 const swing = 3
 
@@ -181,7 +185,7 @@ fn draw_paddler(
 
 // A paddle in the water is long, and tipped with foam. One that's lifted looks short from above.
 fn draw_paddle(edit picture: Picture, brush: Brush, side: Side, x: Int, blade: Blade) {
-  length = if blade.is_in_water() { 5 } else { 3 }
+  length = if blade.is_in_water() { paddle_length } else { 3 }
   for part in 1..=length {
     along = x + scaled_reach(blade, swing * (part + 1), length + 1)
     out = hull_half_width - 1 + part

@@ -1,23 +1,38 @@
 // The card that's shown over the river before and after a race.
+import unicode
 import extra/tui { Frame, Style }
+import ./boat { meter }
 import ./game { Game }
-import ./hud { seconds }
+import ./hud { hundredths, seconds }
 import ./picture { Ink }
+import ./splits { Split, split_length }
 
-pub fn of(game: Game) -> List<Text> {
+// The parts go from top to bottom. `times` has the lines of a table, which are all the same width.
+pub data Card { title: Text, lines: List<Text>, times: List<Text> = [], prompt: Text? = none }
+
+// A card has this many blank columns on each side.
+const margin = 2
+
+pub fn of(game: Game) -> Card? {
   match game.stage() {
-    :racing => []
-    :ready if game.best is some(best) => ["Time to beat: {seconds(best.now)}", "Tap space to start"]
-    :ready => [
-      "DRAGON BOAT DRUMMER",
-      "Tap space in time with the blinking drum to start.",
-      "Then speed up gently, and keep the needle near the end of the green.",
-    ]
-    :finished => [
-      "Finished in {seconds(game.race.now)}",
-      verdict(game.race.now, game.ghost?.original.now),
-      "Press r to race again",
-    ]
+    :racing => none
+    :ready if game.best is some(best) => Card {
+      title: "Time to beat: {seconds(best.now)}",
+      lines: ["Tap space to start"],
+    }
+    :ready => Card {
+      title: "DRAGON BOAT DRUMMER",
+      lines: [
+        "Tap space in time with the blinking drum to start.",
+        "Then speed up gently, and keep the needle near the end of the green.",
+      ],
+    }
+    :finished => Card {
+      title: "Finished in {seconds(game.race.now)}",
+      lines: [verdict(game.race.now, game.ghost?.original.now)],
+      times: times(game),
+      prompt: "Press r to race again",
+    }
   }
 }
 
@@ -32,20 +47,61 @@ fn verdict(time: Duration, ghost_time: Duration?) -> Text {
   }
 }
 
-// The card goes over the ghost's lane, so that the player's boat stays in sight.
-pub fn paint(edit frame: Frame, lines: [Text]) {
-  width = (lines.map(line => line.char_count()).max() else return) + 4
+// The other boat's times are from its whole run, so it needn't have got that far yet.
+fn times(game: Game) -> List<Text> {
+  var rows: List<List<Text>> = [["", "You"]]
+  if game.ghost is not none { rows[0].extend(["Ghost", "Gap       "]) }
+  rows[0].push("Together")
+
+  for n, split in game.race.splits.passed {
+    var row: List<Text> = ["{(n + 1) * split_length / meter} m", hundredths(split.time)]
+    if game.ghost is some(other) {
+      theirs = other.original.splits.passed[n]
+      row.extend([hundredths(theirs.time), gap(split, theirs)])
+    }
+
+    rows.push(row + ["{split.together}%"])
+  }
+
+  unicode.format_table(rows, List.filled(rows[0].size, :right)).lines().map(line => copy line)
+}
+
+// The words are padded, so that the numbers line up.
+fn gap(mine: Split, theirs: Split) -> Text {
+  lead = theirs.time - mine.time
+  word = if lead > 0s { "ahead " } else if lead < 0s { "behind" } else { "level " }
+  "{hundredths(lead.abs())} {word}"
+}
+
+// The card goes in the top `free_rows`, over the other lane, so that the player's boat stays in
+// sight. If there's no room, it loses its table, but the rest goes over the boat.
+pub fn paint(edit frame: Frame, card: Card, free_rows: Int) {
+  var lines = card.lines_with(card.times)
+  if lines.size > free_rows or widest(lines) > frame.columns { lines = card.lines_with([]) }
+
+  padding = if lines.size + 2 <= free_rows { 1 } else { 0 }
+  (width, height) = (widest(lines) + 2 * margin, lines.size + 2 * padding)
   left = max((frame.columns - width) / 2, 0)
-  top = max(frame.rows / 4 - 3, 0)
+  top = max(min(frame.rows / 4 - 3, free_rows - height), 0)
   style = Style { color: Ink.white.color(), background: Ink.deck.color() }
-  for row in 0..lines.size + 2 { frame.put(left, top + row, " ".repeat(width), style) }
+  for row in 0..height { frame.put(left, top + row, " ".repeat(width), style) }
   for row, line in lines {
     column = max((frame.columns - line.char_count()) / 2, 0)
     frame.put(
       column,
-      top + 1 + row,
+      top + padding + row,
       line,
       if row == 0 { Style { ..style, color: Ink.gold.color(), bold: true } } else { style },
     )
   }
 }
+
+fn Card.lines_with(self, times: [Text]) -> List<Text> {
+  var lines: List<Text> = [@title]
+  lines.extend(@lines)
+  lines.extend(times)
+  if @prompt is some(prompt) { lines.push(prompt) }
+  lines
+}
+
+fn widest(lines: [Text]) -> Int { lines.map(line => line.char_count()).max() else 0 }

@@ -108,4 +108,8 @@ pub fn legend() -> List<Run> {
   runs
 }
 
-pub fn seconds(time: Duration) -> Text { "{time.seconds()}.{(time.ms() / 10 % 100).zero_pad(2)} s" }
+pub fn seconds(time: Duration) -> Text { "{hundredths(time)} s" }
+
+pub fn hundredths(time: Duration) -> Text {
+  "{time.seconds()}.{(time.ms() / 10 % 100).zero_pad(2)}"
+}

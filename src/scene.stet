@@ -1,7 +1,7 @@
 // The view from above, which follows the player's boat down the river.
 import colors { ColorSupport }
 import extra/tui { Frame }
-import ./boat_art { Brush, boat_length, flash_time }
+import ./boat_art { Brush, boat_length, flash_time, half_span }
 import ./game { Game }
 import ./picture { Picture }
 import ./race { Race }
@@ -14,19 +14,32 @@ const full_height = 42
 // Before the start, the drum blinks at a good tempo to begin with.
 const opening_interval = 800ms
 
-// A large terminal gets larger pixels.
 pub fn paint(edit frame: Frame, game: Game, palette: ColorSupport) {
-  zoom = max(min(frame.columns / full_width, frame.rows * 2 / full_height), 1)
+  zoom = zoom_for(frame)
   picture = draw(game, frame.columns.ceil_div(zoom), (frame.rows * 2).ceil_div(zoom))
   picture.paint(edit frame, zoom, palette)
 }
 
+// How many of the frame's rows are above the player's boat and its paddles.
+pub fn rows_above_boat(frame: Frame) -> Int {
+  zoom = zoom_for(frame)
+  (player_lane((frame.rows * 2).ceil_div(zoom)) - half_span) * zoom / 2
+}
+
+// A large terminal gets larger pixels.
+fn zoom_for(frame: Frame) -> Int {
+  max(min(frame.columns / full_width, frame.rows * 2 / full_height), 1)
+}
+
+// If there's no room for both lanes, the player's stays in sight. Its keel is on an odd row, so
+// that each paddler fills whole cells.
+fn player_lane(height: Int) -> Int {
+  min(height / 2 + 8, max(height - 10, height / 2)) / 2 * 2 + 1
+}
+
 fn draw(game: Game, width: Size, height: Size) -> Picture {
   var picture = Picture.new(width, height, :water)
-
-  // If there's no room for both lanes, the player's stays in sight. Its keel is on an odd row,
-  // so that each paddler fills whole cells.
-  lane = min(height / 2 + 8, max(height - 10, height / 2)) / 2 * 2 + 1
+  lane = player_lane(height)
   nose = min((width + boat_length) / 2, width)
   left = river.to_pixels(game.race.boat.distance) - nose
   river.draw(edit picture, left, lane - 10, game.clock)

@@ -21,7 +21,7 @@ pub fn show(edit game: Game, palette: ColorSupport, take_inputs: fn() -> List<In
   line(hud.status(game))
   ui.canvas((edit frame) => {
     scene.paint(edit frame, game, palette)
-    card.paint(edit frame, card.of(game))
+    if card.of(game) is some(shown) { card.paint(edit frame, shown, scene.rows_above_boat(frame)) }
   })
 
   line(hud.tempo_gauge(game))

@@ -33,6 +33,47 @@ fn Player.race_at(edit self, interval: Duration) -> Text {
   @screen()
 }
 
+// Taps to the finish. After a beat at t seconds, the next is due 60 / tempo(t) seconds later. The
+// taps miss by `offs`, over and over. `watch` is given the screen just before each of them.
+fn Player.race_with(
+  edit self,
+  tempo: fn(F64) -> F64,
+  offs: [Duration],
+  watch: fn(Game, Str),
+) -> Text {
+  var due = 0s, count = 0
+  while @game.stage() != :finished {
+    due += 1us * ((60e6 / tempo(due.float_seconds())).floor().to_int() else panic("no tempo"))
+    count += 1
+    screen = @press(" ", due + offs[count % offs.size] - offs[0] - @game.race.now)
+    watch(@game, screen)
+  }
+
+  @screen()
+}
+
+fn Player.race(edit self, tempo: fn(F64) -> F64) -> Text {
+  @race_with(tempo, [0s], (_, _) => {})
+}
+
+// The words and figures in each row of the finish card's table, after the distance.
+fn table_rows(screen: Str) -> List<List<Text>> {
+  screen.lines().filter_map(line => {
+    (_, after) = line.cut_text("0 m  ")
+    (figures, end) = (try after).cut('%')
+    end.map(_ => figures.words().map(word => copy word))
+  })
+}
+
+// With another boat, the columns are my time, its time, the gap, a word for that and "Together".
+fn column(screen: Str, at: Int) -> List<Text> { table_rows(screen).map(row => row[at]) }
+
+fn are_near(shown: [Text], wanted: [F64], tolerance: F64 = 0.2) -> Bool {
+  shown.size == wanted.size and every n in 0..shown.size {
+    shown[n].to_float() is some(figure) and (figure - wanted[n]).abs() <= tolerance
+  }
+}
+
 test "the first screen says how to play" {
   var player = Player {}
   screen = player.screen()
@@ -73,6 +114,37 @@ test "each result is told against the ghost" {
   _ = player.press("r")
   screen = player.race_at(700ms)
   expect screen.contains("A new best!") and screen.contains("m behind")
+}
+
+test "the table has only my figures in the first race, and the ghost's beside them in the next" {
+  var player = Player {}
+  first = player.race(t => if 20.0 <= t < 26.0 { 130.0 } else { 80.0 })
+  expect are_near(column(first, 0), [20.15, 42.44, 60.23, 78.0])
+  expect are_near(column(first, 1), [91.0, 68.0, 93.0, 93.0], 3.0)
+  expect table_rows(first).all(row => row.size == 2) and not first.contains("Gap")
+  expect first.contains("Finished in {column(first, 0)[3]} s")
+
+  _ = player.press("r")
+  second = player.race(_ => 80.0)
+  expect column(second, 1) == column(first, 0)
+  expect column(second, 2)[0] == "0.00" and are_near(column(second, 2)[1..], [4.5, 4.5, 4.5])
+  expect column(second, 3) == ["level", "ahead", "ahead", "ahead"]
+  expect second.contains("You beat the ghost by {column(second, 2)[3]} s")
+}
+
+test "a small terminal loses the table, whole, before the result" {
+  var player = Player {}
+  _ = player.race(_ => 80.0)
+  _ = player.press("r")
+  _ = player.race(_ => 60.0)
+  for rows in 5..=24 {
+    for columns in [28, 40, 44, 60, 80] {
+      player.session.resize((columns, rows))
+      screen = player.screen()
+      expect screen.contains("The ghost won by 24.")
+      expect table_rows(screen).size == if screen.contains("Gap") { 4 } else { 0 }
+    }
+  }
 }
 
 type Columns = Int where 0 <= it <= 250
