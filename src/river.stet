@@ -62,12 +62,14 @@ fn draw_line(edit picture: Picture, x: Int) {
 }
 
 fn draw_banks(edit picture: Picture, left: Int) {
+  // At 80 by 24, any wider banks would reach the tips of the blades.
+  breadth = F64(picture.height) / 48.0
   for x in 0..picture.width {
     for is_far in [true, false] {
       // The two banks are different parts of one winding shore.
       along = left + x + if is_far { 0 } else { 5000 }
       winding = (F64(along) / 17.0).sin() + (F64(along) / 7.3).sin() / 2.0
-      shore = (F64(picture.height) / 42.0 * (1.6 + winding / 2.0)).to_int_clamped(0, picture.height)
+      shore = (breadth * (1.6 + winding / 2.0)).to_int_clamped(0, picture.height)
       for depth in 0..=shore + 1 {
         y = if is_far { depth } else { picture.height - 1 - depth }
         picture.plot(x, y, bank_ink(along, depth, shore))

@@ -19,3 +19,11 @@ test "the finish line is at the end of the course" {
   picture = river(to_pixels(course_length) - 60)
   expect picture.at(60, 20) == :white and picture.at(60, 21) == :black
 }
+
+test "the banks leave room for the blades in a river of 40 pixels" {
+  var picture = Picture.new(1100, 40, :water)
+  draw_banks(edit picture, -100)
+  for x in 0..picture.width {
+    expect not picture.at(x, 2).is_solid and not picture.at(x, 37).is_solid
+  }
+}

@@ -9,7 +9,8 @@ import ./river
 
 // The size in pixels that has room for both lanes and a whole boat.
 const full_width = 80
-const full_height = 42
+const full_height = 40
+pub const full_rows = full_height / 2
 
 // Before the start, the drum blinks at a good tempo to begin with.
 const opening_interval = 800ms

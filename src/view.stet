@@ -7,6 +7,7 @@ import ./game { Game }
 import ./hud
 import ./keyboard { Input }
 import ./scene
+import ./strip
 
 const frame_time = 25ms
 
@@ -19,9 +20,17 @@ pub fn show(edit game: Game, palette: ColorSupport, take_inputs: fn() -> List<In
   if ui.is_pressed(:char('q')) { ui.quit() }
 
   line(hud.status(game))
-  ui.canvas((edit frame) => {
-    scene.paint(edit frame, game, palette)
-    if card.of(game) is some(shown) { card.paint(edit frame, shown, scene.rows_above_boat(frame)) }
+  ui.with_size((columns, rows) => {
+    if columns >= strip.least_columns and rows > scene.full_rows {
+      ui.canvas(height: :fixed(1), (edit frame) => strip.paint(edit frame, game))
+    }
+
+    ui.canvas((edit frame) => {
+      scene.paint(edit frame, game, palette)
+      if card.of(game) is some(shown) {
+        card.paint(edit frame, shown, scene.rows_above_boat(frame))
+      }
+    })
   })
 
   line(hud.tempo_gauge(game))

@@ -132,7 +132,7 @@ test "the table has only my figures in the first race, and the ghost's beside th
   expect second.contains("You beat the ghost by {column(second, 2)[3]} s")
 }
 
-test "a small terminal loses the table, whole, before the result" {
+test "a small terminal loses the strip and the table before the result" {
   var player = Player {}
   _ = player.race(_ => 80.0)
   _ = player.press("r")
@@ -143,6 +143,7 @@ test "a small terminal loses the table, whole, before the result" {
       screen = player.screen()
       expect screen.contains("The ghost won by 24.")
       expect table_rows(screen).size == if screen.contains("Gap") { 4 } else { 0 }
+      expect screen.contains("Y you  G ghost") == (rows == 24 and columns >= 60)
     }
   }
 }
