@@ -29,7 +29,7 @@ pub fn of(game: Game) -> Card? {
     }
     :finished => Card {
       title: "Finished in {seconds(game.race.now)}",
-      lines: [verdict(game.race.now, game.ghost?.original.now)],
+      lines: [verdict(game.race.now, game.opponent?.original.now)],
       times: times(game),
       prompt: "Press r to race again",
     }
@@ -50,12 +50,12 @@ fn verdict(time: Duration, ghost_time: Duration?) -> Text {
 // The other boat's times are from its whole run, so it needn't have got that far yet.
 fn times(game: Game) -> List<Text> {
   var rows: List<List<Text>> = [["", "You"]]
-  if game.ghost is not none { rows[0].extend(["Ghost", "Gap       "]) }
+  if game.opponent is not none { rows[0].extend(["Ghost", "Gap       "]) }
   rows[0].push("Together")
 
   for n, split in game.race.splits.passed {
     var row: List<Text> = ["{(n + 1) * split_length / meter} m", hundredths(split.time)]
-    if game.ghost is some(other) {
+    if game.opponent is some(other) {
       theirs = other.original.splits.passed[n]
       row.extend([hundredths(theirs.time), gap(split, theirs)])
     }

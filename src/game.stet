@@ -10,7 +10,8 @@ pub type Stage = ready | racing | finished
 pub type Game {
   pub readonly race: Race = Race.new(),
   pub readonly best: Race? = none,
-  pub readonly ghost: Ghost? = none,
+  // The boat in the other lane.
+  pub readonly opponent: Ghost? = none,
   // The program's clock when the game was last brought up to date.
   pub readonly clock: Duration = 0s,
 }
@@ -19,10 +20,10 @@ pub type Game {
   claim if @race.is_finished() { @best is some(best) and best.now <= @race.now }
 
   // Until this race is over, the ghost is the best one.
-  claim if not @race.is_finished() { @ghost?.original == @best }
+  claim if not @race.is_finished() { @opponent?.original == @best }
 
   // The ghost is always as far into its race as the player is into this one.
-  claim if @ghost is some(ghost) { ghost.replay.now == min(@race.now, ghost.original.now) }
+  claim if @opponent is some(ghost) { ghost.replay.now == min(@race.now, ghost.original.now) }
 
   // The best is only ever replaced by the race that was just run, and only if that was faster.
   claim every method {
@@ -50,7 +51,7 @@ pub fn Game.catch_up(edit self, clock: Duration) {
   if @stage() is not :racing or passed > longest_frame { return }
 
   @race.run_until(@race.now + passed)
-  if edit @ghost is some(ghost) { ghost.run_until(@race.now) }
+  if edit @opponent is some(ghost) { ghost.run_until(@race.now) }
   if @race.is_finished() and (@best is not some(best) or @race.now < best.now) { @best = @race }
 }
 
@@ -61,5 +62,5 @@ pub fn Game.beat(edit self) { @race.beat() }
 // Goes back to the start line, and gives up the race if it's still on.
 pub fn Game.restart(edit self) {
   @race = Race.new()
-  @ghost = @best.map(best => Ghost.new(best))
+  @opponent = @best.map(best => Ghost.new(best))
 }

@@ -26,12 +26,12 @@ test "the race waits for the first beat" {
 test "the ghost is the fastest race so far" {
   var game = Game.new()
   first = game.race_at(900ms)
-  expect game.ghost is none and game.best?.now == first
-  expect game.race_at(1s) > first and game.ghost?.original.now == first
+  expect game.opponent is none and game.best?.now == first
+  expect game.race_at(1s) > first and game.opponent?.original.now == first
   fastest = game.race_at(750ms)
-  expect fastest < first and game.ghost?.original.now == first
+  expect fastest < first and game.opponent?.original.now == first
   game.restart()
-  expect game.ghost?.original.now == fastest and game.ghost?.replay == Race.new()
+  expect game.opponent?.original.now == fastest and game.opponent?.replay == Race.new()
 }
 
 test "the same beats keep level with the ghost, stroke for stroke" {
@@ -42,8 +42,8 @@ test "the same beats keep level with the ghost, stroke for stroke" {
     game.beat()
     for part in [300ms, 477ms] {
       game.wait(part)
-      expect game.ghost?.replay.boat == game.race.boat
-      expect game.ghost?.replay.crew == game.race.crew
+      expect game.opponent?.replay.boat == game.race.boat
+      expect game.opponent?.replay.crew == game.race.crew
     }
   }
 }
@@ -77,14 +77,14 @@ fn expect_faithful_ghost(gaps: [Duration]) {
   seen[original.now] = (original.crew, original.boat)
 
   game.race_with([311ms], second => {
-    replay = second.ghost?.replay else panic("there's no ghost")
+    replay = second.opponent?.replay else panic("there's no ghost")
     if second.stage() is :finished { return }
     expect seen.get(min(second.race.now, original.now)) == (replay.crew, replay.boat)
     frames += 1
   })
 
   expect frames >= 50s / frame
-  if game.race.now >= original.now { expect game.ghost?.replay == original }
+  if game.race.now >= original.now { expect game.opponent?.replay == original }
 }
 
 test "the ghost repeats a race of uneven beats, mashing and rests, stroke for stroke" {
@@ -120,7 +120,7 @@ test "a race that's given up doesn't count" {
   game.beat()
   game.wait(1s)
   game.restart()
-  expect game.stage() == :ready and game.best is none and game.ghost is none
+  expect game.stage() == :ready and game.best is none and game.opponent is none
 }
 
 test "a beat after the finish doesn't start another race" {

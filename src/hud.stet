@@ -36,7 +36,7 @@ pub fn status(game: Game) -> List<Run> {
 }
 
 fn ghost_gap(game: Game) -> Run {
-  ghost = game.ghost else return run("  No ghost yet", dim)
+  ghost = game.opponent else return run("  No ghost yet", dim)
   if ghost.replay.is_finished() { return run("  Ghost has finished", Style { color: :red }) }
 
   lead = game.race.boat.distance - ghost.replay.boat.distance

@@ -45,7 +45,7 @@ fn draw(game: Game, width: Size, height: Size) -> Picture {
   left = river.to_pixels(game.race.boat.distance) - nose
   river.draw(edit picture, left, lane - 10, game.clock)
 
-  if game.ghost is some(ghost) {
+  if game.opponent is some(ghost) {
     ghost_nose = river.to_pixels(ghost.replay.boat.distance) - left
     brush = Brush { nose: ghost_nose, keel: lane - 18, is_ghost: true }
     boat_art.draw(edit picture, brush, ghost.replay, is_flashing(ghost.replay))

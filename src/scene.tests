@@ -159,7 +159,7 @@ test "the ghost's paddles move to its own beats, and not to the player's" {
       if picture.at(x, 19) == :pale_ghost { shown += 1 }
     }
 
-    ghost = seen.ghost else panic("there's no ghost")
+    ghost = seen.opponent else panic("there's no ghost")
     expect shown == right_blades_in_water(ghost.replay)
     if shown != right_blades_in_water(seen.race) { differences += 1 }
   })

@@ -20,7 +20,7 @@ pub fn paint(edit frame: Frame, game: Game) {
   }
 
   var mine = column_of(game.race.boat.distance, finish)
-  if game.ghost is some(other) {
+  if game.opponent is some(other) {
     (moved, theirs) = side_by_side(game.race.boat.distance, other.replay.boat.distance, finish)
     mine = moved
     put_marker(edit frame, "G", :pale_ghost, theirs, "ghost", finish + 10)
