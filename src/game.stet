@@ -1,6 +1,7 @@
-// A session: one race after another, each against the best so far.
+// A session: one race after another, each against the best so far or a regatta's rival.
 import ./ghost { Ghost }
 import ./race { Race }
+import ./regatta { Outcome, Regatta, Standing, outcome_of }
 
 // The time is noted several times a second, so a longer gap means that the program was suspended.
 const longest_frame = 1s
@@ -10,8 +11,11 @@ pub type Stage = ready | racing | finished
 pub type Game {
   pub readonly race: Race = Race.new(),
   pub readonly best: Race? = none,
-  // The boat in the other lane.
+  // The boat in the other lane, which replays either the best race or a rival's.
   pub readonly opponent: Ghost? = none,
+  // The regatta as it stood at this race's start line.
+  pub readonly regatta: Regatta? = none,
+  pub readonly has_given_up: Bool = false,
   // The program's clock when the game was last brought up to date.
   pub readonly clock: Duration = 0s,
 }
@@ -19,10 +23,10 @@ pub type Game {
   claim if @best is some(best) { best.is_finished() }
   claim if @race.is_finished() { @best is some(best) and best.now <= @race.now }
 
-  // Until this race is over, the ghost is the best one.
-  claim if not @race.is_finished() { @opponent?.original == @best }
+  // Outside a regatta, the ghost is the best race until this one is over.
+  claim if @regatta is none and not @race.is_finished() { @opponent?.original == @best }
 
-  // The ghost is always as far into its race as the player is into this one.
+  // The other boat is always as far into its race as the player is into this one.
   claim if @opponent is some(ghost) { ghost.replay.now == min(@race.now, ghost.original.now) }
 
   // The best is only ever replaced by the race that was just run, and only if that was faster.
@@ -34,7 +38,7 @@ pub type Game {
 pub fn Game.new() -> Game { Game {} }
 
 pub fn Game.stage(self) -> Stage {
-  if @race.is_finished() {
+  if @race.is_finished() or @has_given_up {
     :finished
   } else if @race.drum.beats.is_empty() {
     :ready
@@ -57,10 +61,49 @@ pub fn Game.catch_up(edit self, clock: Duration) {
 
 // The first beat starts the race. One after the finish does nothing, since a drummer is still
 // tapping as the boat crosses the line.
-pub fn Game.beat(edit self) { @race.beat() }
+pub fn Game.beat(edit self) {
+  if @stage() is not :finished { @race.beat() }
+}
 
-// Goes back to the start line, and gives up the race if it's still on.
+// How the race went against the other boat, once it's over.
+pub fn Game.outcome(self) -> Outcome? {
+  if @has_given_up { return :lost }
+  if not @race.is_finished() { return none }
+  outcome_of(@race.now, (try @opponent).original.now)
+}
+
+// Where a regatta race leaves the player, once it's over.
+pub fn Game.standing(self) -> Standing? { (try @regatta).after(try @outcome()) }
+
+// A regatta ends with the race that wins it or puts the player out.
+pub fn Game.is_in_regatta(self) -> Bool {
+  @regatta is not none and @standing() is not some(:champion | :out)
+}
+
+// Goes to the start line of the next race. But a regatta race that's still on is only given up, so
+// that the player sees what that has cost.
 pub fn Game.restart(edit self) {
+  match @stage() {
+    :ready => {}
+    :racing if @regatta is not none => @has_given_up = true
+    :finished if @standing() is some(:still_in(next)) => @line_up(next)
+    :racing | :finished => @line_up(none)
+  }
+}
+
+// Begins a regatta, or leaves the one that the player is in, unless a race is on.
+pub fn Game.toggle_regatta(edit self) {
+  if @stage() is :racing { return }
+  @line_up(if @is_in_regatta() { none } else { Regatta.new() })
+}
+
+fn Game.line_up(edit self, take regatta: Regatta?) {
   @race = Race.new()
-  @opponent = @best.map(best => Ghost.new(best))
+  @has_given_up = false
+  @opponent = match regatta {
+    some(entered) => Ghost.new(entered.rival.run())
+    none => @best.map(best => Ghost.new(best))
+  }
+
+  @regatta = regatta
 }

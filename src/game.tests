@@ -1,5 +1,6 @@
 import ./boat { Boat }
 import ./crew { Crew }
+import ./rival { Rival }
 
 fn Game.wait(edit self, time: Duration) { @catch_up(@clock + time) }
 
@@ -137,4 +138,86 @@ test "the race is paused while the program is suspended" {
   game.wait(1h)
   game.wait(20ms)
   expect game.race.now == 20ms
+}
+
+fn in_the_heat() -> Game {
+  var game = Game.new()
+  game.toggle_regatta()
+  game
+}
+
+// Goes to the start line, and plays the beats of that rival's race, and then its last gap on.
+fn Game.race_as(edit self, rival: Rival) {
+  beats = rival.run().drum.beats
+  gaps = List.filled_by(beats.size - 1, n => beats[n + 1] - beats[n])
+  @race_with(gaps + [gaps[gaps.size - 1]], _ => {})
+}
+
+test "if I play a rival's beats, we tie, stroke for stroke, and that costs nothing" {
+  var game = in_the_heat()
+  for rival in Rival.all {
+    game.race_as(rival)
+    expect game.regatta?.rival == rival and game.outcome() == :dead_heat
+    expect game.opponent?.replay == game.race
+    game.restart()
+    expect game.regatta?.rival == rival and game.regatta?.has_second_chance == true
+
+    while game.stage() is not :finished {
+      game.beat()
+      game.wait(1m * 1000 / (game.race.crew.ready_tempo + 4000))
+    }
+  }
+
+  expect game.standing() is some(:champion)
+}
+
+test "a rival takes no notice of me" {
+  var game = in_the_heat(), alone = Ghost.new(Rival.mill_ducks.run())
+  game.race_with([each(33ms, 600ms, 1h)], seen => {
+    alone.run_until(seen.race.now)
+    expect seen.opponent?.replay == alone.replay
+  })
+}
+
+test "a regatta race that I finish counts for my ghost, won or lost, and a rival's never does" {
+  var game = in_the_heat()
+  lost = game.race_at(1s)
+  expect game.outcome() == :lost and game.best?.now == lost
+  won = game.race_at(700ms)
+  expect game.outcome() == :won and game.best?.now == won
+  game.toggle_regatta()
+  expect game.regatta is none and game.stage() == :ready and game.opponent?.original.now == won
+}
+
+test "giving up is a loss that stops both boats, and doesn't count for my ghost" {
+  var game = in_the_heat()
+  game.beat()
+  game.wait(900ms)
+  game.restart()
+  (race, opponent) = (game.race, game.opponent)
+  game.wait(900ms)
+  game.beat()
+  expect game.race == race and game.opponent == opponent and game.best is none
+  expect game.stage() == :finished and game.outcome() == :lost
+}
+
+test "once I'm out, I can go back to the ghost, or begin a new regatta afresh" {
+  var game = in_the_heat()
+  for _ in 0..2 { _ = game.race_at(1s) }
+  expect game.standing() is some(:out)
+
+  var again = copy game
+  again.toggle_regatta()
+  expect again.stage() == :ready and again.regatta?.has_second_chance == true
+  game.restart()
+  expect game.regatta is none and game.opponent?.original == game.best
+}
+
+test "the rival is paused with me while the program is suspended" {
+  var game = in_the_heat()
+  game.beat()
+  game.wait(900ms)
+  (race, opponent) = (game.race, game.opponent)
+  game.wait(5s)
+  expect game.race == race and game.opponent == opponent
 }
