@@ -3,8 +3,10 @@ import unicode
 import extra/tui { Frame, Style }
 import ./boat { meter }
 import ./game { Game }
-import ./hud { hundredths, seconds }
+import ./hud { hundredths, opponent_name, seconds }
 import ./picture { Ink }
+import ./regatta { Regatta, Standing, outcome_of }
+import ./rival { Rival }
 import ./splits { Split, split_length }
 
 // The parts go from top to bottom. `times` has the lines of a table, which are all the same width.
@@ -16,9 +18,11 @@ const margin = 2
 pub fn of(game: Game) -> Card? {
   match game.stage() {
     :racing => none
+    :ready if game.regatta is some(regatta) => regatta_start(regatta)
     :ready if game.best is some(best) => Card {
       title: "Time to beat: {seconds(best.now)}",
       lines: ["Tap space to start"],
+      prompt: "Or press g for a regatta",
     }
     :ready => Card {
       title: "DRAGON BOAT DRUMMER",
@@ -26,7 +30,10 @@ pub fn of(game: Game) -> Card? {
         "Tap space in time with the blinking drum to start.",
         "Then speed up gently, and keep the needle near the end of the green.",
       ],
+      prompt: "Or press g for a regatta, against four rival crews.",
     }
+    :finished if game.regatta is some(regatta) and game.standing() is some(standing) =>
+      regatta_finish(game, regatta, standing)
     :finished => Card {
       title: "Finished in {seconds(game.race.now)}",
       lines: [verdict(game.race.now, game.opponent?.original.now)],
@@ -47,10 +54,54 @@ fn verdict(time: Duration, ghost_time: Duration?) -> Text {
   }
 }
 
+fn regatta_start(regatta: Regatta) -> Card {
+  chance = if regatta.has_second_chance { "You still have" } else { "You've used" }
+  Card {
+    title: "Regatta: the {regatta.rival.round}",
+    lines: ["You race the {regatta.rival.title}", "{chance} your second chance"],
+    prompt: "Tap space to start",
+  }
+}
+
+fn regatta_finish(game: Game, regatta: Regatta, standing: Standing) -> Card {
+  rival = regatta.rival
+  prompt = what_comes_next(regatta, standing)
+  if game.has_given_up {
+    return Card { title: "You gave up", lines: ["The {rival.title} won the {rival.round}"], prompt }
+  }
+
+  their_time = game.opponent?.original.now else panic("a regatta race has a rival")
+  Card {
+    title: "Finished in {seconds(game.race.now)}",
+    lines: [rival_verdict(rival, game.race.now, their_time)],
+    times: times(game),
+    prompt,
+  }
+}
+
+fn rival_verdict(rival: Rival, time: Duration, their_time: Duration) -> Text {
+  match outcome_of(time, their_time) {
+    :won => "You beat the {rival.title} by {seconds(their_time - time)}"
+    :lost => "The {rival.title} won by {seconds(time - their_time)}"
+    :dead_heat => "A dead heat with the {rival.title}"
+  }
+}
+
+fn what_comes_next(before: Regatta, standing: Standing) -> Text {
+  match standing {
+    :champion => "You won the regatta! Press r to go back to the ghost"
+    :out => "You're out. Press r to go back to the ghost"
+    :still_in(next) if next.rival != before.rival => "Press r for the {next.rival.round}"
+    :still_in(next) if next.has_second_chance != before.has_second_chance =>
+      "You have a second chance. Press r to race again"
+    :still_in(next) => "Press r to race the {next.rival.round} again"
+  }
+}
+
 // The other boat's times are from its whole run, so it needn't have got that far yet.
 fn times(game: Game) -> List<Text> {
   var rows: List<List<Text>> = [["", "You"]]
-  if game.opponent is not none { rows[0].extend(["Ghost", "Gap       "]) }
+  if game.opponent is not none { rows[0].extend([opponent_name(game), "Gap       "]) }
   rows[0].push("Together")
 
   for n, split in game.race.splits.passed {

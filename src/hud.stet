@@ -31,24 +31,30 @@ pub fn status(game: Game) -> List<Run> {
     run("  Together {"{together}".pad_start(3)}%", Style {
       color: if together >= 80 { :green } else { :red },
     }),
-    ghost_gap(game),
+    opponent_gap(game),
   ]
 }
 
-fn ghost_gap(game: Game) -> Run {
-  ghost = game.opponent else return run("  No ghost yet", dim)
-  if ghost.replay.is_finished() { return run("  Ghost has finished", Style { color: :red }) }
+fn opponent_gap(game: Game) -> Run {
+  other = game.opponent else return run("  No ghost yet", dim)
+  name = opponent_name(game)
+  if other.replay.is_finished() {
+    verb = if game.regatta is none { "has" } else { "have" }
+    return run("  {name} {verb} finished", Style { color: :red })
+  }
 
-  lead = game.race.boat.distance - ghost.replay.boat.distance
+  lead = game.race.boat.distance - other.replay.boat.distance
   gap = (F64(lead.abs()) / F64(meter)).to_fixed(1)
   if gap == "0.0" {
-    run("  Level with the ghost")
+    run("  Level with the {game.regatta?.rival.title else "ghost"}")
   } else if lead > 0 {
-    run("  Ghost {gap} m behind", Style { color: :green })
+    run("  {name} {gap} m behind", Style { color: :green })
   } else {
-    run("  Ghost {gap} m ahead", Style { color: :red })
+    run("  {name} {gap} m ahead", Style { color: :red })
   }
 }
+
+pub fn opponent_name(game: Game) -> Text { game.regatta?.rival.title else "Ghost" }
 
 // The drum's tempo, as a needle over what the crew is ready for.
 pub fn tempo_gauge(game: Game) -> List<Run> {
@@ -90,14 +96,24 @@ table call_color(call: Call) -> tui.Color {
   :no_beat or :falling_behind or :running_ahead or :hold_steady => :yellow
 }
 
-pub fn legend() -> List<Run> {
+pub fn legend(game: Game) -> List<Run> {
+  r_does = if game.regatta is none {
+    "restart"
+  } else if game.stage() is :finished {
+    "go on"
+  } else {
+    "give up"
+  }
+
   var runs: List<Run> = [
     run(" space", bold),
     run(" drum  "),
     run("r", bold),
-    run(" restart  "),
+    run(" {r_does}  "),
+    run("g", bold),
+    run(if game.is_in_regatta() { " leave regatta  " } else { " regatta  " }),
     run("q", bold),
-    run(" quit     "),
+    run(" quit  "),
   ]
   for timing in Timing.all {
     (letter, ink) = boat_art.mark(timing) else continue

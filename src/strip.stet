@@ -23,7 +23,11 @@ pub fn paint(edit frame: Frame, game: Game) {
   if game.opponent is some(other) {
     (moved, theirs) = side_by_side(game.race.boat.distance, other.replay.boat.distance, finish)
     mine = moved
-    put_marker(edit frame, "G", :pale_ghost, theirs, "ghost", finish + 10)
+    if game.regatta is none {
+      put_marker(edit frame, "G", :pale_ghost, theirs, "ghost", finish + 10)
+    } else {
+      put_marker(edit frame, "R", :buoy, theirs, "rival", finish + 10)
+    }
   }
 
   put_marker(edit frame, "Y", :white, mine, "you", finish + 3)

@@ -13,7 +13,7 @@ const frame_time = 25ms
 
 // This runs again after every key or timer, so the state only changes inside a handler.
 pub fn show(edit game: Game, palette: ColorSupport, take_inputs: fn() -> List<Input>) {
-  if ui.every("frame", frame_time) or ui.is_pressed(:char(' ')) or ui.is_pressed(:char('r')) {
+  if ui.every("frame", frame_time) or " rg".chars.any(key => ui.is_pressed(:char(key))) {
     for input in take_inputs() { play(edit game, input) }
   }
 
@@ -34,7 +34,7 @@ pub fn show(edit game: Game, palette: ColorSupport, take_inputs: fn() -> List<In
   })
 
   line(hud.tempo_gauge(game))
-  line(hud.legend())
+  line(hud.legend(game))
 }
 
 // A key takes effect at the time that it arrived, however long ago that was.
@@ -43,6 +43,7 @@ fn play(edit game: Game, input: Input) {
   match input.key {
     some(:char(' ')) => game.beat()
     some(:char('r')) => game.restart()
+    some(:char('g')) => game.toggle_regatta()
     else => {}
   }
 }

@@ -77,9 +77,11 @@ fn are_near(shown: [Text], wanted: [F64], tolerance: F64 = 0.2) -> Bool {
 test "the first screen says how to play" {
   var player = Player {}
   screen = player.screen()
-  for words in ["Tap space", "200 m to go", "No ghost yet", "q quit", "L  late"] {
+  for words in ["Tap space", "200 m to go", "No ghost yet", "q quit", "L  late", "g regatta"] {
     expect screen.contains(words)
   }
+
+  expect screen.contains("press g for a regatta")
 }
 
 test "a beat has the time of its key, even between frames" {
@@ -148,9 +150,105 @@ test "a small terminal loses the strip and the table before the result" {
   }
 }
 
+fn herons(t: F64) -> F64 { min(75.0 + t, 120.0) }
+fn sprint(t: F64) -> F64 { min(80.0 + 1.5 * t, 130.0) }
+
+fn says(screen: Str, phrases: [Str]) -> Bool { phrases.all(phrase => screen.contains(phrase)) }
+
+// The strip's markers, from the start line to the finish.
+fn markers(screen: Str) -> Text {
+  track = screen.lines()[1].cut_text("  Y you").0
+  track.replace("-", "").replace("+", "").replace("|", "").trim()
+}
+
+test "a regatta is won, through a dead heat and a lost final" {
+  set_time_limit(120s)
+  var player = Player {}
+  expect says(player.press("g"), ["the heat", "Mill Ducks", "still have your second chance"])
+  heat = player.race_with(t => herons(t), [0s], (_, screen) => {
+    expect markers(screen) is "RY" | "YR" and screen.lines()[0].contains("Mill Ducks")
+  })
+
+  expect are_near(column(heat, 0), [19.33, 33.56, 46.09, 57.94])
+  expect are_near(column(heat, 1), [20.15, 37.93, 55.71, 73.49])
+  expect are_near(column(heat, 2)[3..], [15.55]) and markers(heat) == "RY"
+  expect says(heat, [
+    "You beat the Mill Ducks by {column(heat, 2)[3]} s",
+    "r for the quarter-final",
+  ])
+  expect heat.contains("Mill Ducks 43.") or heat.contains("Mill Ducks 44.")
+
+  expect says(player.press("r"), ["the quarter-final", "Firecrackers"])
+  quarter = player.race(t => herons(t))
+  expect are_near(column(quarter, 1), [17.11, 35.1, 50.93, 66.76])
+  expect column(quarter, 3) == ["behind", "ahead", "ahead", "ahead"]
+  expect says(quarter, ["You beat the Firecrackers", "r for the semi-final"])
+
+  _ = player.press("r")
+  tie = player.race(t => herons(t))
+  expect says(tie, ["A dead heat with the Herons", "the semi-final again"])
+  expect column(tie, 2) == ["0.00", "0.00", "0.00", "0.00"] and markers(tie) == "RY"
+  expect says(player.press("r"), ["the semi-final", "Herons", "still have your second chance"])
+
+  semi = player.race(t => sprint(t))
+  expect are_near(column(semi, 0)[3..], [52.19]) and semi.contains("r for the final")
+  _ = player.press("r")
+  lost = player.race(t => herons(t))
+  expect are_near(column(lost, 1)[3..], [54.29])
+  expect says(lost, ["Golden Dragons won by {column(lost, 2)[3]} s", "You have a second chance"])
+
+  expect says(player.press("r"), ["the final", "Golden Dragons", "used your second chance"])
+  won = player.race_with(t => sprint(t), [30ms, -30ms], (_, _) => {})
+  expect says(won, ["You beat the Golden Dragons", "You won the regatta!"])
+  expect says(player.press("r"), ["Time to beat: 52.", "Level with the ghost"])
+  expect player.game.best is some(best) and (best.now - 52200ms).abs() <= 200ms
+}
+
+test "I race on after the rival has finished, and my own time becomes the ghost" {
+  var player = Player {}
+  _ = player.press("g")
+  lost = player.race_with(_ => 60.0, [0s], (game, screen) => {
+    expect screen.contains("Mill Ducks have finished") == (game.race.now >= 73490ms)
+  })
+
+  expect are_near(column(lost, 0)[3..], [97.85]) and column(lost, 1)[3] == "73.49"
+  expect says(player.press("r"), ["used your second chance", "g leave regatta", "*  clash"])
+  expect player.press("g").contains("Time to beat: {column(lost, 0)[3]} s")
+  expect says(player.press("g"), ["the heat", "still have your second chance"])
+}
+
+test "giving up costs the second chance, and a later loss puts me out" {
+  var player = Player {}
+  _ = player.press("g")
+  for _ in 0..13 { _ = player.press(" ", 770ms) }
+  before = player.screen()
+  expect player.press("g") == before
+
+  gave_up = player.press("r")
+  expect says(gave_up, ["You gave up", "Mill Ducks won", "You have a second chance"])
+  expect table_rows(gave_up).is_empty()
+  start = player.press("r")
+  expect says(start, ["the heat", "used your second chance"]) and player.press("r") == start
+
+  expect player.race(t => herons(t)).contains("You beat the Mill Ducks")
+  _ = player.press("r")
+  expect says(player.race(_ => 80.0), ["The Firecrackers won by", "You're out", "g regatta"])
+  expect says(player.press("r"), ["Time to beat: 57.", "Level with the ghost"])
+}
+
+test "a stop of five seconds moves neither boat, and leaves the rival's times as they were" {
+  var player = Player {}
+  _ = player.press("g")
+  for _ in 0..20 { _ = player.press(" ", 700ms) }
+  before = player.screen().lines()[..2].join("\n")
+  expect player.press("", 5s).starts_with(before)
+  while player.game.stage() != :finished { _ = player.press(" ", 700ms) }
+  expect column(player.screen(), 1) == ["20.15", "37.93", "55.71", "73.49"]
+}
+
 type Columns = Int where 0 <= it <= 250
 type Rows = Int where 0 <= it <= 70
-type Action = tap(wait_ms: u8) | taps_at_once | rest | restart | resize(Columns, Rows)
+type Action = tap(wait_ms: u8) | taps_at_once | rest | restart | regatta | resize(Columns, Rows)
 
 test "any keys, at any size, can be drawn" (actions: [Action; 8]) {
   var player = Player {}
@@ -160,6 +258,7 @@ test "any keys, at any size, can be drawn" (actions: [Action; 8]) {
       :taps_at_once => player.press("    ")
       :rest => player.press("", 1s)
       :restart => player.press("r")
+      :regatta => player.press("g")
       :resize(columns, rows) => {
         player.session.resize((columns, rows))
         player.screen()
