@@ -4,6 +4,7 @@ import ./boat { meter }
 import ./crew { benches }
 import ./picture { Ink, Picture }
 import ./race { Race }
+import ./rival { Rival }
 import ./timing { Timing }
 
 // The sprites are the half of the boat that's above its keel. The other half is their mirror image.
@@ -55,9 +56,11 @@ const swing = 3
 // How long the drum flashes for.
 pub const flash_time = 110ms
 
+pub type Owner = player | ghost | rival(Rival)
+
 // Draws on a picture in a boat's own terms. `x` runs forward from the nose, so it's negative along
 // the hull, and `out` runs outward from the keel, on one side.
-pub data Brush { nose: Int, keel: Int, is_ghost: Bool = false }
+pub data Brush { nose: Int, keel: Int, owner: Owner = :player }
 
 type Side = left | right
 
@@ -69,7 +72,30 @@ fn Brush.row(self, side: Side, out: Int) -> Int {
 }
 
 fn Brush.plot(self, edit picture: Picture, side: Side, x: Int, out: Int, ink: Ink) {
-  picture.plot(@nose + x, @row(side, out), if @is_ghost { ghostly(ink) } else { ink })
+  shown = match @owner {
+    :player => ink
+    :ghost => ghostly(ink)
+    :rival(rival) => in_colors_of(rival, ink)
+  }
+
+  picture.plot(@nose + x, @row(side, out), shown)
+}
+
+fn in_colors_of(rival: Rival, ink: Ink) -> Ink {
+  (hull, deck) = colors_of(rival)
+  match ink {
+    :hull | :dragon => hull
+    :deck => deck
+    else => ink
+  }
+}
+
+// A rival's hull and deck.
+pub table colors_of(rival: Rival) -> (Ink, Ink) {
+  :mill_ducks     => (:duck, :duck_deck)
+  :firecrackers   => (:cracker, :cracker_deck)
+  :herons         => (:heron, :heron_deck)
+  :golden_dragons => (:gold, :gold_deck)
 }
 
 table ghostly(ink: Ink) -> Ink {
@@ -83,7 +109,7 @@ fn seat(n: Size) -> Int { -bow[0].size - n / 2 * bench_length - 3 }
 
 pub fn draw(edit picture: Picture, brush: Brush, race: Race, is_drum_lit: Bool) {
   for side in Side.all {
-    if not brush.is_ghost { draw_wake(edit picture, brush, side, race) }
+    if brush.owner != :ghost { draw_wake(edit picture, brush, side, race) }
     draw_sprite(edit picture, brush, side, stern, -boat_length, is_drum_lit)
     for count in 1..=benches {
       draw_sprite(
@@ -102,7 +128,7 @@ pub fn draw(edit picture: Picture, brush: Brush, race: Race, is_drum_lit: Bool) 
   // From the stern, so that the foam in front of one blade doesn't hide the next.
   for n, blade in reverse blades_of(race.crew) {
     side: Side = if n % 2 == 0 { :left } else { :right }
-    timing = if brush.is_ghost { none } else { race.timing(n) }
+    timing = if brush.owner == :player { race.timing(n) } else { none }
 
     draw_paddler(edit picture, brush, side, seat(n), blade, timing)
     draw_paddle(edit picture, brush, side, seat(n), blade)
@@ -202,7 +228,7 @@ fn draw_paddle(edit picture: Picture, brush: Brush, side: Side, x: Int, blade: B
 
     brush.plot(edit picture, side, along, out, ink)
     if is_blade and blade.is_pulling() { brush.plot(edit picture, side, along + 1, out, :foam) }
-    if part == length and blade.is_clashing and not brush.is_ghost {
+    if part == length and blade.is_clashing and brush.owner != :ghost {
       picture.label(brush.nose + along, brush.row(side, out), "*", Ink.spark.as_badge())
     }
   }

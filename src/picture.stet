@@ -4,31 +4,38 @@ import extra/tui { Color, Frame, Style }
 
 // `shade` is one of the terminal's 256 colors. `basic_shade` is for one that has only 16, where the
 // nearest would lose the ghost in the water. With no colors, only the solid inks are shown.
-pub table Ink | shade: u8 | basic_shade: u8 | is_solid: Bool {
-  water       | 24        | 4               | false
-  shallows    | 30        | 4               | false
-  ripple      | 31        | 12              | false
-  glint       | 74        | 6               | true
-  foam        | 153       | 14              | false
-  sand        | 143       | 3               | true
-  grass       | 64        | 2               | true
-  bush        | 22        | 2               | true
-  white       | 231       | 15              | true
-  black       | 16        | 0               | false
-  buoy        | 209       | 9               | true
-  hull        | 160       | 9               | true
-  gold        | 220       | 11              | true
-  deck        | 52        | 1               | false
-  dragon      | 41        | 10              | true
-  drum        | 173       | 3               | false
-  jersey      | 252       | 7               | true
-  shaft       | 179       | 3               | true
-  blade       | 231       | 15              | true
-  spark       | 226       | 11              | true
-  early       | 51        | 14              | true
-  late        | 208       | 11              | true
-  ghost       | 67        | 8               | true
-  pale_ghost  | 110       | 7               | true
+pub table Ink  | shade: u8 | basic_shade: u8 | is_solid: Bool {
+  water        | 24        | 4               | false
+  shallows     | 30        | 4               | false
+  ripple       | 31        | 12              | false
+  glint        | 74        | 6               | true
+  foam         | 153       | 14              | false
+  sand         | 143       | 3               | true
+  grass        | 64        | 2               | true
+  bush         | 22        | 2               | true
+  white        | 231       | 15              | true
+  black        | 16        | 0               | false
+  buoy         | 209       | 9               | true
+  hull         | 160       | 9               | true
+  gold         | 220       | 11              | true
+  deck         | 52        | 1               | false
+  dragon       | 41        | 10              | true
+  drum         | 173       | 3               | false
+  jersey       | 252       | 7               | true
+  shaft        | 179       | 3               | true
+  blade        | 231       | 15              | true
+  spark        | 226       | 11              | true
+  early        | 51        | 14              | true
+  late         | 208       | 11              | true
+  ghost        | 67        | 8               | true
+  pale_ghost   | 110       | 7               | true
+  duck         | 112       | 10              | true
+  duck_deck    | 58        | 2               | false
+  cracker      | 201       | 13              | true
+  cracker_deck | 53        | 5               | false
+  heron        | 255       | 15              | true
+  heron_deck   | 238       | 0               | false
+  gold_deck    | 94        | 3               | false
 }
 
 pub fn Ink.color(self) -> Color { :numbered(@shade) }

@@ -45,10 +45,14 @@ fn draw(game: Game, width: Size, height: Size) -> Picture {
   left = river.to_pixels(game.race.boat.distance) - nose
   river.draw(edit picture, left, lane - 10, game.clock)
 
-  if game.opponent is some(ghost) {
-    ghost_nose = river.to_pixels(ghost.replay.boat.distance) - left
-    brush = Brush { nose: ghost_nose, keel: lane - 18, is_ghost: true }
-    boat_art.draw(edit picture, brush, ghost.replay, is_flashing(ghost.replay))
+  if game.opponent is some(other) {
+    brush = Brush {
+      nose: river.to_pixels(other.replay.boat.distance) - left,
+      keel: lane - 18,
+      owner: if game.regatta is some(regatta) { :rival(regatta.rival) } else { :ghost },
+    }
+
+    boat_art.draw(edit picture, brush, other.replay, is_flashing(other.replay))
   }
 
   is_blinking =

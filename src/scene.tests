@@ -1,4 +1,6 @@
 import ./blade { blades_of }
+import ./picture { Ink }
+import ./rival { Rival }
 import ./units { tick }
 
 fn Game.play(edit self, interval: Duration, time: Duration, watch: fn(Game)) {
@@ -175,4 +177,58 @@ fn right_blades_in_water(race: Race) -> Int {
   }
 
   count
+}
+
+// Drums to the finish, a little faster than the crew is ready for, which beats every rival.
+fn Game.win(edit self) {
+  while @stage() is not :finished {
+    @beat()
+    @catch_up(@clock + 1m * 1000 / (@race.crew.ready_tempo + 4000))
+  }
+}
+
+fn at_the_start_against(rival: Rival) -> Game {
+  var game = Game.new()
+  game.toggle_regatta()
+  for _ in 0..Int(rival) {
+    game.win()
+    game.restart()
+  }
+
+  game
+}
+
+test "each rival is a solid boat in colors of its own, whose blades are shown as they pull" {
+  rival = each(Rival.all)
+  (hull, deck) = boat_art.colors_of(rival)
+  others = Rival.all.filter(other => other != rival).map(other => boat_art.colors_of(other).0)
+  expect (others + [Ink.hull, Ink.ghost]).all(ink => {
+    ink.shade != hull.shade and ink.basic_shade != hull.basic_shade
+  })
+
+  var game = at_the_start_against(rival)
+  expect draw(game, 80, 40).at(30, 7) == hull and draw(game, 80, 40).at(30, 10) == deck
+  game.play(850ms, 2s, seen => {
+    picture = draw(seen, 80, 40)
+    var shown = 0
+    for x in 0..80 {
+      if picture.at(x, 19) == :blade { shown += 1 }
+    }
+
+    expect shown == right_blades_in_water(seen.opponent?.replay else panic("there's no rival"))
+  })
+}
+
+test "the Firecrackers' clashes are in plain sight, and their paddlers have no marks" {
+  palette = each(ColorSupport.ansi256, :no_color)
+  var game = at_the_start_against(:firecrackers), clashes = List<Duration>()
+  for beat in Rival.herons.run().drum.beats.filter(beat => beat < 35s) {
+    game.catch_up(game.clock + beat - game.race.now)
+    game.beat()
+    their_lane = screen(game, (80, 20), palette).text().lines()[..10].join("")
+    expect not their_lane.has('E') and not their_lane.has('L')
+    if their_lane.has('*') { clashes.push(beat) }
+  }
+
+  expect clashes.size >= 6 and clashes.all(beat => 20500ms <= beat <= 27500ms)
 }

@@ -1,5 +1,6 @@
 // The whole course in one row, with a marker for each boat.
 import extra/tui { Frame, Style }
+import ./boat_art { colors_of }
 import ./game { Game }
 import ./picture { Ink }
 import ./race { course_length }
@@ -23,14 +24,14 @@ pub fn paint(edit frame: Frame, game: Game) {
   if game.opponent is some(other) {
     (moved, theirs) = side_by_side(game.race.boat.distance, other.replay.boat.distance, finish)
     mine = moved
-    if game.regatta is none {
-      put_marker(edit frame, "G", :pale_ghost, theirs, "ghost", finish + 10)
+    if game.regatta is some(regatta) {
+      put_marker(edit frame, "R", colors_of(regatta.rival).0, theirs, "rival", finish + 10)
     } else {
-      put_marker(edit frame, "R", :buoy, theirs, "rival", finish + 10)
+      put_marker(edit frame, "G", :pale_ghost, theirs, "ghost", finish + 10)
     }
   }
 
-  put_marker(edit frame, "Y", :white, mine, "you", finish + 3)
+  put_marker(edit frame, "Y", :hull, mine, "you", finish + 3)
 }
 
 fn put_marker(edit frame: Frame, letter: Str, ink: Ink, column: Int, name: Str, key_column: Int) {
