@@ -72,7 +72,11 @@ fn regatta_finish(game: Game, regatta: Regatta, standing: Standing) -> Card {
 
   their_time = game.opponent?.original.now else panic("a regatta race has a rival")
   Card {
-    title: "Finished in {seconds(game.race.now)}",
+    title: if standing is :champion {
+      `\o/  CHAMPIONS OF THE RIVER!  \o/`
+    } else {
+      "Finished in {seconds(game.race.now)}"
+    },
     lines: [rival_verdict(rival, game.race.now, their_time)],
     times: times(game),
     prompt,

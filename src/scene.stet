@@ -1,9 +1,10 @@
 // The view from above, which follows the player's boat down the river.
 import colors { ColorSupport }
+import random
 import extra/tui { Frame }
 import ./boat_art { Brush, boat_length, flash_time, half_span }
 import ./game { Game }
-import ./picture { Picture }
+import ./picture { Ink, Picture }
 import ./race { Race }
 import ./river
 
@@ -14,6 +15,8 @@ pub const full_rows = full_height / 2
 
 // Before the start, the drum blinks at a good tempo to begin with.
 const opening_interval = 800ms
+
+const confetti: [Ink; 5] = [:gold, :cracker, :dragon, :white, :hull]
 
 pub fn paint(edit frame: Frame, game: Game, palette: ColorSupport) {
   zoom = zoom_for(frame)
@@ -44,6 +47,7 @@ fn draw(game: Game, width: Size, height: Size) -> Picture {
   nose = min((width + boat_length) / 2, width)
   left = river.to_pixels(game.race.boat.distance) - nose
   river.draw(edit picture, left, lane - 10, game.clock)
+  if game.standing() is some(:champion) { draw_confetti(edit picture, game.clock) }
 
   if game.opponent is some(other) {
     brush = Brush {
@@ -64,6 +68,15 @@ fn draw(game: Game, width: Size, height: Size) -> Picture {
     is_blinking or is_flashing(game.race),
   )
   picture
+}
+
+// Each column has one scrap, which flutters down at its own pace and starts again from the top.
+fn draw_confetti(edit picture: Picture, clock: Duration) {
+  for x in 0..picture.width {
+    var rng = random.new(x)
+    fall = clock / (1ms * rng.between(60, 160)) + rng.below(1000)
+    picture.plot(x + fall / 3 % 2, fall % max(picture.height, 1), confetti[x % confetti.size])
+  }
 }
 
 fn is_flashing(race: Race) -> Bool {

@@ -232,3 +232,17 @@ test "the Firecrackers' clashes are in plain sight, and their paddlers have no m
 
   expect clashes.size >= 6 and clashes.all(beat => 20500ms <= beat <= 27500ms)
 }
+
+test "confetti falls for winning the final, and for no other race" {
+  rival = each(Rival.all)
+  var game = at_the_start_against(rival), scraps = 0
+  game.win()
+  picture = draw(game, 80, 40)
+  for x in 0..80 {
+    for y in 20..40 {
+      if picture.at(x, y) == :cracker { scraps += 1 }
+    }
+  }
+
+  expect (scraps > 0) == (rival == :golden_dragons)
+}

@@ -1,5 +1,6 @@
 // A Session runs the view with no terminal.
 
+import extra/tui { Frame }
 import ./keyboard { KeyLog }
 
 type Player {
@@ -199,7 +200,7 @@ test "a regatta is won, through a dead heat and a lost final" {
 
   expect says(player.press("r"), ["the final", "Golden Dragons", "used your second chance"])
   won = player.race_with(t => sprint(t), [30ms, -30ms], (_, _) => {})
-  expect says(won, ["You beat the Golden Dragons", "You won the regatta!"])
+  expect says(won, ["You beat the Golden Dragons", "You won the regatta!", "CHAMPIONS"])
   expect says(player.press("r"), ["Time to beat: 52.", "Level with the ghost"])
   expect player.game.best is some(best) and (best.now - 52200ms).abs() <= 200ms
 }
@@ -244,6 +245,40 @@ test "a stop of five seconds moves neither boat, and leaves the rival's times as
   expect player.press("", 5s).starts_with(before)
   while player.game.stage() != :finished { _ = player.press(" ", 700ms) }
   expect column(player.screen(), 1) == ["20.15", "37.93", "55.71", "73.49"]
+}
+
+// Expects all of the card to be on the screen, and the river to be untouched from the tips of the
+// player's paddles down.
+fn Player.expect_card_above_boat(edit self) {
+  shown = card.of(@game) else panic("there's no card")
+  screen = @screen()
+  expect ([shown.title] + shown.lines + shown.times).all(line => screen.contains(line))
+  expect shown.prompt is some(prompt) and screen.contains(prompt)
+
+  var river = Frame.new((80, 20))
+  scene.paint(edit river, @game, :ansi256)
+  frame = @session.render((edit provider) => with ui.View = edit provider {
+    show(edit @game, :ansi256, () => [])
+  })
+
+  expect frame.runs()[12..22] == river.runs()[10..]
+}
+
+test "at 80 by 24, every card fits, and none hides my boat" {
+  set_time_limit(120s)
+  var player = Player {}
+  for keys in ["", "r", "g", "r", "r", "r"] {
+    _ = player.press(keys)
+    player.expect_card_above_boat()
+    _ = player.race(t => sprint(t))
+    player.expect_card_above_boat()
+  }
+
+  _ = player.press("g")
+  for keys in [" r", "r r"] {
+    expect player.press(keys).contains("You gave up")
+    player.expect_card_above_boat()
+  }
 }
 
 type Columns = Int where 0 <= it <= 250
