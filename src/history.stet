@@ -51,6 +51,13 @@ pub spec fn snapshot_at(beats: [Duration], time: Duration) -> Snapshot? {
   next_snapshot(before, cue_after(beats, time - tick), time)
 }
 
+// The boat is short of `distance` before the tick that ends at `time`, and not after it.
+pub spec fn gets_to(beats: [Duration], distance: Int, time: Duration) -> Bool {
+  snapshot_at(beats, time - tick) is some(before)
+    and snapshot_at(beats, time) is some(after)
+    and before.boat.distance < distance <= after.boat.distance
+}
+
 pub proof fn later_beats_change_nothing(beats: [Duration], played: Int, time: Duration) {
   require 0 <= played <= beats.size and every later in played..beats.size { beats[later] >= time }
 

@@ -3,7 +3,7 @@ import ./blade { blades_of }
 import ./boat { Boat, meter }
 import ./crew { Crew }
 import ./drum { Cue, Drum }
-import ./history { snapshot_at }
+import ./history { gets_to, snapshot_at }
 import ./splits { Splits }
 import ./timing { Timing }
 import ./units { tick }
@@ -30,6 +30,16 @@ pub type Race {
   claim if is_past_the_line(@boat) { @now == @stepped_to }
   claim every beat in @drum.beats { 0s <= beat <= @now }
   claim if is_past_the_line(@boat) and @drum.beats.last() is some(last) { last < @now }
+
+  // There's a split for every 50 m so far, timed by the tick in which the boat got there.
+  claim 0 <= @boat.distance < course_length + meter
+  claim @splits.passed.size == @boat.distance / (50 * meter)
+  claim every n in 0..@splits.passed.size {
+    @splits.passed[n].time <= @stepped_to
+      and gets_to(@drum.beats, (n + 1) * 50 * meter, @splits.passed[n].time)
+  }
+
+  claim if is_past_the_line(@boat) { @splits.passed.last()?.time == @now }
 
   // The past never changes: time only goes on, and beats are only added.
   claim every method { @now >= old @now and has_kept_to(old self, self) }
@@ -85,6 +95,14 @@ pub fn Race.run_until(edit self, time: Duration) {
       and due.crew == @crew
       and due.boat == @boat
     invariant old @stepped_to <= @stepped_to <= time and @stepped_to % tick == 0s
+    invariant 0 <= @boat.distance < course_length + meter
+    invariant @splits.passed.size == @boat.distance / (50 * meter)
+    invariant every n in 0..@splits.passed.size {
+      @splits.passed[n].time <= @stepped_to
+        and gets_to(@drum.beats, (n + 1) * 50 * meter, @splits.passed[n].time)
+    }
+
+    invariant if is_past_the_line(@boat) { @splits.passed.last()?.time == @stepped_to }
 
     @crew.step(@drum.cue(@stepped_to), @stepped_to + tick)
     @boat.step(blades_of(@crew))
