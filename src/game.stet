@@ -1,7 +1,8 @@
 // A session: one race after another, each against the best so far or a regatta's rival.
 import ./ghost { Ghost }
 import ./race { Race }
-import ./regatta { Outcome, Regatta, Standing, outcome_of }
+import ./regatta { Outcome, Regatta, Result, Standing, outcome_of }
+import ./rival { has_beats_of }
 
 // The time is noted several times a second, so a longer gap means that the program was suspended.
 const longest_frame = 1s
@@ -26,6 +27,11 @@ pub type Game {
   // Outside a regatta, the ghost is the best race until this one is over.
   claim if @regatta is none and not @race.is_finished() { @opponent?.original == @best }
 
+  // In a regatta, the other boat has the beats of that round's rival, whatever the player does.
+  claim if @regatta is some(regatta) {
+    @opponent is some(other) and has_beats_of(other.original, regatta.rival)
+  }
+
   // The other boat is always as far into its race as the player is into this one.
   claim if @opponent is some(ghost) { ghost.replay.now == min(@race.now, ghost.original.now) }
 
@@ -33,6 +39,27 @@ pub type Game {
   claim every method {
     @best == old @best
       or (@best == @race and if old @best is some(before) { @race.now < before.now })
+  }
+
+  // There's no way out of a regatta race but to finish it, or to give it up before then.
+  claim if @has_given_up { @regatta is not none and not @race.is_finished() }
+  claim every method {
+    if old @regatta is not none and (old self).stage() is :racing {
+      @regatta is not none and @stage() is not :ready
+    }
+  }
+
+  // A regatta begins with no results, and only ever gains that of the race that has just ended.
+  claim every method {
+    if @regatta is some(after) {
+      (@stage() is :ready and after.results.is_empty())
+        or (old @regatta is some(before)
+          and if @stage() is :ready and (old self).outcome() is some(outcome) {
+            after.results == before.results + [Result { rival: before.rival, outcome }]
+          } else {
+            after.results == before.results
+          })
+    }
   }
 
 pub fn Game.new() -> Game { Game {} }
@@ -67,13 +94,26 @@ pub fn Game.beat(edit self) {
 
 // How the race went against the other boat, once it's over.
 pub fn Game.outcome(self) -> Outcome? {
+  // A win takes a finished race that was faster, and giving up never escapes a loss.
+  claim if @opponent is some(other) {
+    is_run = @race.is_finished() and not @has_given_up
+    (result is some(:won)) == (is_run and @race.now < other.original.now)
+      and (result is some(:lost)) == (@has_given_up or (is_run and @race.now > other.original.now))
+      and (result is some(:dead_heat)) == (is_run and @race.now == other.original.now)
+  }
+
   if @has_given_up { return :lost }
   if not @race.is_finished() { return none }
   outcome_of(@race.now, (try @opponent).original.now)
 }
 
 // Where a regatta race leaves the player, once it's over.
-pub fn Game.standing(self) -> Standing? { (try @regatta).after(try @outcome()) }
+pub fn Game.standing(self) -> Standing? {
+  claim (result is some(:champion))
+    == (@regatta?.rival == :golden_dragons and @outcome() is some(:won))
+
+  (try @regatta).after(try @outcome())
+}
 
 // A regatta ends with the race that wins it or puts the player out.
 pub fn Game.is_in_regatta(self) -> Bool {
@@ -86,24 +126,23 @@ pub fn Game.restart(edit self) {
   match @stage() {
     :ready => {}
     :racing if @regatta is not none => @has_given_up = true
-    :finished if @standing() is some(:still_in(next)) => @line_up(next)
-    :racing | :finished => @line_up(none)
+    :finished if @standing() is some(:still_in(next)) => self = @lined_up(next)
+    :racing | :finished => self = @lined_up(none)
   }
 }
 
 // Begins a regatta, or leaves the one that the player is in, unless a race is on.
 pub fn Game.toggle_regatta(edit self) {
   if @stage() is :racing { return }
-  @line_up(if @is_in_regatta() { none } else { Regatta.new() })
+  self = @lined_up(if @is_in_regatta() { none } else { Regatta.new() })
 }
 
-fn Game.line_up(edit self, take regatta: Regatta?) {
-  @race = Race.new()
-  @has_given_up = false
-  @opponent = match regatta {
+// The start line of a race in `regatta`, or of one against the ghost if that's none.
+fn Game.lined_up(self, take regatta: Regatta?) -> Game {
+  opponent: Ghost? = match regatta {
     some(entered) => Ghost.new(entered.rival.run())
     none => @best.map(best => Ghost.new(best))
   }
 
-  @regatta = regatta
+  Game { best: copy @best, opponent, regatta, clock: @clock }
 }

@@ -50,7 +50,7 @@ proof fn follows_beats_of(race: Race, whole: Race) {
   later_beats_change_nothing(whole.drum.beats, race.drum.beats.size, race.stepped_to)
 }
 
-proof fn finishes_with(race: Race, whole: Race) {
+pub proof fn finishes_with(race: Race, whole: Race) {
   require has_kept_to(race, whole) and whole.is_finished()
 
   claim race.now <= whole.now and race.is_finished() == (race.now == whole.now)
