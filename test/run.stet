@@ -34,6 +34,8 @@ fn main() {
   _ = tasks.sleep(700ms)
   terminal.add(" ".bytes)
   wait_for(terminal, edit screen, "199 m to go")
+  terminal.add("rg".bytes)
+  wait_for(terminal, edit screen, "You race the Mill Ducks")
   terminal.add("q".bytes)
 
   // Read to the end, since it can't end while the terminal's buffer is full.
