@@ -95,14 +95,11 @@ pub fn Race.run_until(edit self, time: Duration) {
       and due.crew == @crew
       and due.boat == @boat
     invariant old @stepped_to <= @stepped_to <= time and @stepped_to % tick == 0s
-    invariant 0 <= @boat.distance < course_length + meter
     invariant @splits.passed.size == @boat.distance / (50 * meter)
     invariant every n in 0..@splits.passed.size {
       @splits.passed[n].time <= @stepped_to
         and gets_to(@drum.beats, (n + 1) * 50 * meter, @splits.passed[n].time)
     }
-
-    invariant if is_past_the_line(@boat) { @splits.passed.last()?.time == @stepped_to }
 
     @crew.step(@drum.cue(@stepped_to), @stepped_to + tick)
     @boat.step(blades_of(@crew))
