@@ -198,7 +198,14 @@ fn paddle_tug(me: Paddler, neighbor: Paddler, strength: Int) -> Int {
 
 // Returns 100 if all the paddles move as one, and about 0 if they're all over the place.
 pub fn Crew.togetherness(self) -> Int {
-  total_gap = @paddlers.sum(a => @paddlers.sum(b => lag(a.phase, b.phase).abs()))
+  // A race asks for this in every tick, so each pair is measured once, and counted both ways.
+  var total_gap = 0
+  for n, a in @paddlers {
+    for b in @paddlers[..n] {
+      apart = (a.phase - b.phase).abs()
+      total_gap += 2 * min(apart, cycle - apart)
+    }
+  }
 
   // Paddles that are placed at random are a quarter of a stroke apart on average.
   100 - total_gap * 100 / (crew_size * crew_size * cycle / 4)

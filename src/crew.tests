@@ -305,3 +305,13 @@ test "the marks go away when the drum stops" {
   practice.rest(5s)
   expect practice.crew.paddlers.all(each => each.timing(practice.drum.beats, practice.now) is none)
 }
+
+test "togetherness comes from the gap between every two paddles" (tempo: u8, ticks: u8) {
+  var crew = Crew.new()
+  for count in 0..10 * Int(ticks) {
+    crew.step(Cue { tempo: tempo * per_minute, phase: count * tempo * per_minute % cycle }, 0s)
+  }
+
+  total_gap = crew.paddlers.sum(a => crew.paddlers.sum(b => lag(a.phase, b.phase).abs()))
+  expect crew.togetherness() == 100 - total_gap * 100 / (400 * cycle / 4)
+}
