@@ -156,10 +156,63 @@ fn sprint(t: F64) -> F64 { min(80.0 + 1.5 * t, 130.0) }
 
 fn says(screen: Str, phrases: [Str]) -> Bool { phrases.all(phrase => screen.contains(phrase)) }
 
+// The strip's course, as far as the finish line.
+fn track(screen: Str) -> Text { screen.lines()[1].cut_text("  Y you").0 }
+
 // The strip's markers, from the start line to the finish.
 fn markers(screen: Str) -> Text {
-  track = screen.lines()[1].cut_text("  Y you").0
-  track.replace("-", "").replace("+", "").replace("|", "").trim()
+  track(screen).replace("-", "").replace("+", "").replace("|", "").trim()
+}
+
+test "a rival that beat me stays in front on the strip" {
+  var player = Player {}
+  _ = player.press("g")
+  lost = player.race_at(820ms)
+  expect says(lost, ["Finished in 80.21 s", "The Mill Ducks won by 6.72 s"])
+  expect track(lost).ends_with("YR")
+}
+
+test "a ghost that beat me stays in front on the strip" {
+  var player = Player {}
+  expect player.race_at(760ms).contains("Finished in 74.50 s")
+  _ = player.press("r")
+  lost = player.race_at(780ms)
+  expect says(lost, ["Finished in 76.46 s", "The ghost won by 1.96 s"])
+  expect track(lost).ends_with("YG")
+}
+
+test "when I win, my marker is on the finish line, and the ghost's is behind it" {
+  var player = Player {}
+  _ = player.race_at(780ms)
+  _ = player.press("r")
+  won = player.race_at(760ms)
+  expect won.contains("You beat the ghost by 1.96 s")
+  expect track(won).ends_with("Y") and markers(won) == "GY"
+}
+
+test "after a dead heat with the ghost, my marker is in front" {
+  var player = Player {}
+  _ = player.race_at(760ms)
+  _ = player.press("r")
+  tie = player.race_at(760ms)
+  expect tie.contains("A dead heat") and track(tie).ends_with("GY")
+}
+
+test "the strip tells a dead heat with the Herons from a narrow loss" {
+  set_time_limit(120s)
+  var player = Player {}
+  for keys in ["g", "r"] {
+    _ = player.press(keys)
+    _ = player.race(t => herons(t))
+  }
+
+  _ = player.press("r")
+  tie = player.race(t => herons(t))
+  expect tie.contains("A dead heat with the Herons") and track(tie).ends_with("RY")
+
+  _ = player.press("r")
+  lost = player.race(t => min(75.0 + t, 119.0))
+  expect lost.contains("The Herons won by 0.") and track(lost).ends_with("YR")
 }
 
 test "a regatta is won, through a dead heat and a lost final" {
@@ -197,6 +250,7 @@ test "a regatta is won, through a dead heat and a lost final" {
   lost = player.race(t => herons(t))
   expect are_near(column(lost, 1)[3..], [54.29])
   expect says(lost, ["Golden Dragons won by {column(lost, 2)[3]} s", "You have a second chance"])
+  expect track(lost).ends_with("YR")
 
   expect says(player.press("r"), ["the final", "Golden Dragons", "used your second chance"])
   won = player.race_with(t => sprint(t), [30ms, -30ms], (_, _) => {})
