@@ -2,6 +2,7 @@
 import extra/tui { Frame, Style }
 import ./boat_art { colors_of }
 import ./game { Game }
+import ./ghost { finishes_with }
 import ./picture { Ink }
 import ./race { course_length }
 import ./splits { split_length }
@@ -12,6 +13,9 @@ pub const least_columns = 60
 // The markers are explained in this many columns, past the finish line.
 const key_width = 18
 
+// The columns of my marker, and of the other boat's if there is one.
+data Markers { mine: Int, theirs: Int? }
+
 pub fn paint(edit frame: Frame, game: Game) {
   finish = frame.columns - key_width
   frame.put(1, 0, "-".repeat(finish), Style { dim: true })
@@ -20,10 +24,8 @@ pub fn paint(edit frame: Frame, game: Game) {
     frame.put(column_of(distance, finish), 0, if is_line { "|" } else { "+" }, Style {})
   }
 
-  var mine = column_of(game.race.boat.distance, finish)
-  if game.opponent is some(other) {
-    (moved, theirs) = side_by_side(game.race.boat.distance, other.replay.boat.distance, finish)
-    mine = moved
+  markers = place_markers(game, finish)
+  if markers.theirs is some(theirs) {
     if game.regatta is some(regatta) {
       put_marker(edit frame, "R", colors_of(regatta.rival).0, theirs, "rival", finish + 10)
     } else {
@@ -31,7 +33,7 @@ pub fn paint(edit frame: Frame, game: Game) {
     }
   }
 
-  put_marker(edit frame, "Y", :hull, mine, "you", finish + 3)
+  put_marker(edit frame, "Y", :hull, markers.mine, "you", finish + 3)
 }
 
 fn put_marker(edit frame: Frame, letter: Str, ink: Ink, column: Int, name: Str, key_column: Int) {
@@ -43,6 +45,34 @@ fn put_marker(edit frame: Frame, letter: Str, ink: Ink, column: Int, name: Str, 
 // The start line is in column 1, and the finish line in column `finish`.
 fn column_of(distance: Int, finish: Int) -> Int {
   1 + min(distance, course_length) * (finish - 1) / course_length
+}
+
+fn place_markers(game: Game, finish: Int) -> Markers {
+  require finish >= 1
+
+  // Each boat has a marker on the strip, and neither hides the other.
+  claim 0 <= result.mine <= finish and (result.theirs is none) == (game.opponent is none)
+  claim if result.theirs is some(theirs) { 0 <= theirs <= finish and theirs != result.mine }
+
+  // Until a boat has finished, the one that has gone farther is in front, or mine if we're level.
+  claim if game.opponent is some(other) and result.theirs is some(theirs) {
+    if not game.race.is_finished() and not other.replay.is_finished() {
+      (result.mine > theirs) == (game.race.boat.distance >= other.replay.boat.distance)
+    }
+  }
+
+  // From then on, the winner is on the finish line, and so in front. After a dead heat, I am.
+  claim if game.outcome() is some(:won | :dead_heat) { result.mine == finish }
+  claim if game.outcome() is some(:lost) and not game.has_given_up { result.theirs == finish }
+  claim if game.opponent is some(other) and other.replay.is_finished() {
+    if not game.race.is_finished() { result.theirs == finish }
+  }
+
+  other = game.opponent
+    else return Markers { mine: column_of(game.race.boat.distance, finish), theirs: none }
+  proof finishes_with(other.replay, other.original)
+  (mine, theirs) = side_by_side(game.race.boat.distance, other.replay.boat.distance, finish)
+  Markers { mine, theirs }
 }
 
 // The columns of my marker and the other. If they'd be the same, the boat behind drops back by one.

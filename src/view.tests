@@ -215,6 +215,47 @@ test "the strip tells a dead heat with the Herons from a narrow loss" {
   expect lost.contains("The Herons won by 0.") and track(lost).ends_with("YR")
 }
 
+// Races the ghost of one even beat with another, and expects the strip and the status line to agree
+// with the card. Returns the last screen.
+fn expect_one_result(ghost_gap: Duration, my_gap: Duration, columns: Int = 80) -> Text {
+  var player = Player {}
+  for gap in [ghost_gap, my_gap] {
+    player.game.restart()
+    while player.game.stage() != :finished {
+      player.game.beat()
+      player.game.catch_up(player.game.clock + gap)
+    }
+  }
+
+  player.session.resize((columns, 24))
+  screen = player.screen()
+  if screen.contains("The ghost won by") {
+    expect track(screen).ends_with("YG") and not screen.contains("m behind")
+  } else {
+    expect screen.contains("You beat the ghost by") or screen.contains("A dead heat")
+    expect track(screen).ends_with("Y") and markers(screen) == "GY"
+    expect not screen.contains("m ahead")
+  }
+
+  screen
+}
+
+type GapMillis = Int where 400 <= it <= 1000
+type StripColumns = Int where 60 <= it <= 250
+
+test "the screen shows one result, whoever wins" (gaps: [GapMillis; 2], columns: StripColumns) {
+  set_time_limit(120s)
+  _ = expect_one_result(1ms * gaps[0], 1ms * gaps[1], columns)
+}
+
+test "the screen shows one result of a photo finish, or of a dead heat with different beats" {
+  set_time_limit(120s)
+  screens = List.filled_by(13, n => expect_one_result(760ms, 760ms + 30us * (n - 6)))
+  expect screens.any(screen => screen.contains("You beat the ghost by 0.01 s"))
+  expect screens.any(screen => screen.contains("The ghost won by 0.01 s"))
+  expect screens.count(screen => screen.contains("A dead heat")) > 1
+}
+
 test "a regatta is won, through a dead heat and a lost final" {
   set_time_limit(120s)
   var player = Player {}
