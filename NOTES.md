@@ -13,6 +13,7 @@
 7. A rival races by my rules, and takes no notice of me. Its speed comes from its own strokes, and if I played its beats we'd tie.
 8. I win the regatta only by beating all four rivals in order, with one loss at most.
 9. The times on the card are the ones that the boats really made.
+10. The strip never shows the loser of a race in front of its winner at the finish.
 
 ## Other rules
 - A hand is steady if every tap is within 30 ms of when it was due, early or late, in any pattern. On a rise from 75 to 120, by one a second, it finishes in under 60 s. From five seconds in, the crew is at least 80% together and no blades clash.
@@ -36,6 +37,6 @@
 - The status line gives the gap to the rival, by name, until it has finished. I then race on to the line. If I finish or give up first, the other boat stops where it is.
 - During a race, g does nothing. At a regatta's start line, r does nothing. Giving up is a loss, and its card has no table and no margin.
 - A regatta's start card names the round and the rival, and says whether I've used my second chance. Its finish card says who won, by how much, and what comes next.
-- The strip marks my boat with Y, and the other with G or R. If they'd share a cell, they're shown side by side, with the leader in front, or mine if we're level.
+- The strip marks my boat with Y, and the other with G or R. If they'd share a cell, they're shown side by side, with the leader in front, or mine if we're level. A boat that has finished stays in front of one that finishes later, whatever the margin, and a dead heat is level. Giving up leaves the markers where they were, so mine may be in front.
 - The finish card's table has the time when each boat first got to 50, 100, 150 and 200 m, and how far I was ahead or behind. If I finish first, the other boat's times are those that it would have gone on to make. "Together" is my crew's average over the time that those 50 m took.
 - At 80 by 24, everything fits, and no card hides my boat. A smaller terminal loses the strip and the table before the result, and the ghost's lane and then the stern are cut off. A large one gets larger pixels.

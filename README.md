@@ -41,6 +41,7 @@ A rival has a crew just like yours. Win, and you go on to the next round. After 
 - In a regatta, the other boat replays a race that has the beats of that round's rival and no others, whatever you do. All that's proved of your races holds for it too, and anyone who plays those beats to the finish gets the same time. That the beats have the right tempos is only tested.
 - A regatta is won exactly when all four rivals have been beaten in order, which is with one loss at most, and you're out exactly at your second loss. It only gains the result of the race that has just ended. That's a win if you finished in a faster time, and a loss if you were slower or gave up, and a race that has begun can't be left in any other way. That the keys lead where they should, and the cards' words, are only tested.
 - A finished race has a time for each of 50, 100, 150 and 200 m. Each is the tick in which the boat got there, and the last is the race's time. The average "Together", and printing the table, are only tested.
+- On the strip, each boat's marker has a cell of its own. Until a boat finishes, the one that has gone farther is in front, or yours if you're level. From then on, the winner's is on the finish line with the other behind it, and after a dead heat yours is. How far along the strip a racing boat is shown, and drawing the letters in those cells, are only tested.
 - A beat that comes 750 ms or more after the one before, which is 80 a minute or slower, never alarms the crew. While the crew hears a tempo that it's ready for, everyone's fluster fades in every tick.
 - Whatever was played before, the crew isn't alarmed once the last nine taps are each within 30 ms of an even beat, at a tempo from 45 to 120 that it's ready for. A tempo that's rising or faster than that, and that the crew then stays together, are only tested.
 - Nobody is more flustered than the paddler ahead of them. A heard tempo of 175 or more alarms the crew fully however far it was coaxed, and one of 300 or more flusters everyone at once. That a lesser rush flusters anyone, and what fluster does to the strokes, is only tested.
@@ -55,7 +56,8 @@ The proofs say nothing of a call that panics. Arithmetic, indexes and that time 
 - About five seconds of steady drumming, at any tempo from 45 to the end of the green, brings a scattered crew back. The clashes stop within four seconds, the marks clear within seven, and the boat has nine tenths of its speed within ten. It's tried with an exactly even beat, after generated spells of drumming and on waves that are set up by hand. With taps that are up to 30 ms off at any of those tempos, or gaps that are off by up to 40 ms at 45 to 80, the crew is together and clear of clashes within five seconds, though marks still come and go.
 - The race has just the beats that were played, at the times that they arrived, however slow the terminal is to show the frames.
 - The rivals make their times, only the Firecrackers clash, and no rival's paddlers are marked. A whole regatta is played from the keys, with wins, losses, a dead heat, giving up and a pause.
-- The strip shows both boats, with the leader in front. At 80 by 24, every card fits, and none hides your boat.
+- The strip and the status line agree with the finish card, in generated races against the ghost, photo finishes and dead heats.
+- At 80 by 24, every card fits, and none hides your boat.
 - The screen can be drawn at any size.
 
 ## The code

@@ -58,6 +58,16 @@ fn is_past_the_line(boat: Boat) -> Bool { boat.distance >= course_length }
 
 pub fn Race.is_finished(self) -> Bool { is_past_the_line(@boat) }
 
+// Between two finished boats it's the times that count, since each stops wherever its last tick
+// took it, a little past the line.
+pub fn Race.is_behind(self, other: Race) -> Bool {
+  if @is_finished() and other.is_finished() {
+    @now > other.now
+  } else {
+    @boat.distance < other.boat.distance
+  }
+}
+
 pub fn Race.cue(self) -> Cue? { @drum.cue(@now) }
 
 // The mark that paddler `n` has earned, by the beats of this race.

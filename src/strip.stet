@@ -68,27 +68,17 @@ fn place_markers(game: Game, finish: Int) -> Markers {
     if not game.race.is_finished() { result.theirs == finish }
   }
 
-  other = game.opponent
-    else return Markers { mine: column_of(game.race.boat.distance, finish), theirs: none }
+  mine = column_of(game.race.boat.distance, finish)
+  other = game.opponent else return Markers { mine, theirs: none }
+  theirs = column_of(other.replay.boat.distance, finish)
   proof finishes_with(other.replay, other.original)
-  (mine, theirs) = side_by_side(game.race.boat.distance, other.replay.boat.distance, finish)
-  Markers { mine, theirs }
-}
 
-// The columns of my marker and the other. If they'd be the same, the boat behind drops back by one.
-fn side_by_side(mine: Int, theirs: Int, finish: Int) -> (Int, Int) {
-  require mine >= 0 and theirs >= 0 and finish >= 1
-
-  // Both are on the strip, neither hides the other, and the leader's is in front.
-  claim 0 <= result.0 <= finish and 0 <= result.1 <= finish
-  claim if mine >= theirs { result.0 > result.1 } else { result.0 < result.1 }
-
-  (my_column, their_column) = (column_of(mine, finish), column_of(theirs, finish))
-  if my_column != their_column {
-    (my_column, their_column)
-  } else if mine >= theirs {
-    (my_column, their_column - 1)
+  // If they'd share a cell, the boat behind drops back by one.
+  if mine != theirs {
+    Markers { mine, theirs }
+  } else if game.race.is_behind(other.replay) {
+    Markers { mine: mine - 1, theirs }
   } else {
-    (my_column - 1, their_column)
+    Markers { mine, theirs: theirs - 1 }
   }
 }

@@ -29,4 +29,12 @@ test "both markers show, when we're level and when we're far apart" {
   expect strip(game).cut('Y').0.size < 30 and strip(game).ends_with("-+----------G  Y you  G ghost")
 }
 
-expect side_by_side(1, 2, 42) == (0, 1) and side_by_side(2, 1, 42) == (1, 0)
+test "in the first cell, the boat behind drops back behind the start line" {
+  (interval, start) = each((1s, "YG-"), (700ms, "GY-"))
+  var game = Game.new()
+  game.drum(750ms, 100)
+  game.restart()
+  game.drum(interval, 3)
+  expect game.opponent?.replay.boat.distance != game.race.boat.distance
+  expect strip(game).starts_with(start)
+}

@@ -250,10 +250,17 @@ test "the screen shows one result, whoever wins" (gaps: [GapMillis; 2], columns:
 
 test "the screen shows one result of a photo finish, or of a dead heat with different beats" {
   set_time_limit(120s)
-  screens = List.filled_by(13, n => expect_one_result(760ms, 760ms + 30us * (n - 6)))
+  var screens = List<Text>()
+  for n in -6..=6 {
+    nearly = 760ms + 30us * n
+    screens.extend([expect_one_result(760ms, nearly), expect_one_result(nearly, 760ms)])
+  }
+
   expect screens.any(screen => screen.contains("You beat the ghost by 0.01 s"))
   expect screens.any(screen => screen.contains("The ghost won by 0.01 s"))
-  expect screens.count(screen => screen.contains("A dead heat")) > 1
+
+  // Only two of the dead heats have the very same beats.
+  expect screens.count(screen => screen.contains("A dead heat")) > 2
 }
 
 test "a regatta is won, through a dead heat and a lost final" {
@@ -322,7 +329,7 @@ test "giving up costs the second chance, and a later loss puts me out" {
 
   gave_up = player.press("r")
   expect says(gave_up, ["You gave up", "Mill Ducks won", "You have a second chance"])
-  expect table_rows(gave_up).is_empty()
+  expect table_rows(gave_up).is_empty() and track(gave_up) == track(before)
   start = player.press("r")
   expect says(start, ["the heat", "used your second chance"]) and player.press("r") == start
 
