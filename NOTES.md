@@ -1,7 +1,7 @@
 # Notes
 
 ## Open questions
-- What should g do on the card that says I've won the regatta, or that I'm out? That regatta is over, so for now g begins a new one, and r goes back to the ghost.
+None.
 
 ## Rules that must always hold
 1. The boat only gains speed from blades that I can see pulling in the water.
@@ -36,6 +36,7 @@
 - A rival is a solid boat in its own colors, in the ghost's lane. Its clashes are shown, but only my paddlers get early and late marks.
 - The status line gives the gap to the rival, by name, until it has finished. I then race on to the line. If I finish or give up first, the other boat stops where it is.
 - During a race, g does nothing. At a regatta's start line, r does nothing. Giving up is a loss, and its card has no table and no margin.
+- On the card that says I've won the regatta, or that I'm out, g begins a new regatta, and r goes back to the ghost.
 - A regatta's start card names the round and the rival, and says whether I've used my second chance. Its finish card says who won, by how much, and what comes next.
 - The strip marks my boat with Y, and the other with G or R. If they'd share a cell, they're shown side by side, with the leader in front, or mine if we're level. A boat that has finished stays in front of one that finishes later, whatever the margin, and a dead heat is level. Giving up leaves the markers where they were, so mine may be in front.
 - The finish card's table has the time when each boat first got to 50, 100, 150 and 200 m, and how far I was ahead or behind. If I finish first, the other boat's times are those that it would have gone on to make. "Together" is my crew's average over the time that those 50 m took.

@@ -169,6 +169,11 @@ test "if I play a rival's beats, we tie, stroke for stroke, and that costs nothi
   }
 
   expect game.standing() is some(:champion)
+
+  // That regatta is over, so the next one begins afresh.
+  game.toggle_regatta()
+  expect game.stage() == :ready and game.regatta?.rival == :mill_ducks
+  expect game.regatta?.has_second_chance == true
 }
 
 test "a rival takes no notice of me" {

@@ -339,6 +339,15 @@ test "giving up costs the second chance, and a later loss puts me out" {
   expect says(player.press("r"), ["Time to beat: 57.", "Level with the ghost"])
 }
 
+test "on the card that says I'm out, g begins a new regatta" {
+  var player = Player {}
+  _ = player.press("g")
+  expect says(player.press(" r"), ["You gave up", "You have a second chance"])
+  expect says(player.press("r r"), ["You gave up", "You're out"])
+  start = player.press("g")
+  expect says(start, ["Regatta: the heat", "200 m to go", "still have your second chance"])
+}
+
 test "a stop of five seconds moves neither boat, and leaves the rival's times as they were" {
   var player = Player {}
   _ = player.press("g")
