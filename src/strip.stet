@@ -71,6 +71,8 @@ fn place_markers(game: Game, finish: Int) -> Markers {
   mine = column_of(game.race.boat.distance, finish)
   other = game.opponent else return Markers { mine, theirs: none }
   theirs = column_of(other.replay.boat.distance, finish)
+
+  // The outcome goes by the other boat's whole race, and its replay finishes at that same time.
   proof finishes_with(other.replay, other.original)
 
   // If they'd share a cell, the boat behind drops back by one.
