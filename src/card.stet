@@ -94,6 +94,7 @@ fn rival_verdict(rival: Rival, time: Duration, their_time: Duration) -> Text {
 fn what_comes_next(before: Regatta, standing: Standing) -> Text {
   match standing {
     :champion => "You won the regatta! Press r to go back to the ghost"
+    :won_without_title => "You won the final! Press g to race all four rounds, or r for the ghost"
     :out => "You're out. Press r to go back to the ghost"
     :still_in(next) if next.rival != before.rival => "Press r for the {next.rival.round}"
     :still_in(next) if next.has_second_chance != before.has_second_chance =>

@@ -109,15 +109,15 @@ pub fn Game.outcome(self) -> Outcome? {
 
 // Where a regatta race leaves the player, once it's over.
 pub fn Game.standing(self) -> Standing? {
-  claim (result is some(:champion))
+  claim (result is some(:champion | :won_without_title))
     == (@regatta?.rival == :golden_dragons and @outcome() is some(:won))
 
   (try @regatta).after(try @outcome())
 }
 
-// A regatta ends with the race that wins it or puts the player out.
+// A regatta ends with the race that wins the final or puts the player out.
 pub fn Game.is_in_regatta(self) -> Bool {
-  @regatta is not none and @standing() is not some(:champion | :out)
+  @regatta is not none and @standing() is not some(:champion | :won_without_title | :out)
 }
 
 // Goes to the start line of the next race. But a regatta race that's still on is only given up, so
@@ -134,7 +134,7 @@ pub fn Game.restart(edit self) {
 // Begins a regatta, or leaves the one that the player is in, unless a race is on.
 pub fn Game.toggle_regatta(edit self) {
   if @stage() is :racing { return }
-  self = @lined_up(if @is_in_regatta() { none } else { Regatta.new() })
+  self = @lined_up(if @is_in_regatta() { none } else { Regatta.new(:mill_ducks) })
 }
 
 // The start line of a race in `regatta`, or of one against the ghost if that's none.

@@ -18,16 +18,20 @@ spec fn losses(results: [Result]) -> Int { results.count(each => each.outcome ==
 
 // A regatta that the player is still in, and the rival that they have to beat next.
 pub type Regatta {
-  pub readonly rival: Rival = :mill_ducks,
+  // The player began at this rival's round, and skipped any before it.
+  pub readonly first_rival: Rival,
+  pub readonly rival: Rival,
   pub readonly has_second_chance: Bool = true,
   pub readonly results: ProofOnly<List<Result>> = proof_only([]),
 }
-  claim beaten(@results) == Rival.all[..Int(@rival)]
+  claim Int(@first_rival) <= Int(@rival)
+  claim beaten(@results) == Rival.all[Int(@first_rival)..Int(@rival)]
   claim losses(@results) == if @has_second_chance { 0 } else { 1 }
 
-pub type Standing = still_in(Regatta) | champion | out
+// Winning the final ends a regatta, but only a player who skipped no round is its champion.
+pub type Standing = still_in(Regatta) | champion | won_without_title | out
 
-pub fn Regatta.new() -> Regatta { Regatta {} }
+pub fn Regatta.new(first_rival: Rival) -> Regatta { Regatta { first_rival, rival: first_rival } }
 
 // Where the player stands, once the race against this round's rival has had that outcome.
 pub fn Regatta.after(self, outcome: Outcome) -> Standing {
@@ -46,7 +50,8 @@ pub fn Regatta.after(self, outcome: Outcome) -> Standing {
   match outcome {
     :won if Rival.all.get(Int(@rival) + 1) is some(rival) =>
       :still_in(Regatta { ..self, rival, results })
-    :won => :champion
+    :won if @first_rival == :mill_ducks => :champion
+    :won => :won_without_title
     :lost if @has_second_chance => :still_in(Regatta { ..self, has_second_chance: false, results })
     :lost => :out
     :dead_heat => :still_in(Regatta { ..self, results })

@@ -47,7 +47,9 @@ fn draw(game: Game, width: Size, height: Size) -> Picture {
   nose = min((width + boat_length) / 2, width)
   left = river.to_pixels(game.race.boat.distance) - nose
   river.draw(edit picture, left, lane - 10, game.clock)
-  if game.standing() is some(:champion) { draw_confetti(edit picture, game.clock) }
+  if game.standing() is some(:champion | :won_without_title) {
+    draw_confetti(edit picture, game.clock)
+  }
 
   if game.opponent is some(other) {
     brush = Brush {
