@@ -12,6 +12,7 @@ It's best in a terminal of at least 80 by 24 with 256 colors, and also works wit
 | Space | Beats the drum. The first beat starts the race |
 | r | Goes back to the start line. In a regatta, it gives up the race, or goes on after the finish |
 | g | Begins or leaves a regatta, unless a race is on |
+| 1 to 4 | Begins a new regatta at the heat, the quarter-final, the semi-final or the final, unless a race is on |
 | q | Quits |
 
 Begin with the blinking drum, at 75 beats a minute, and add about one a second. Your taps can be up to 30 ms early or late, and the crew will still come with you. The green part of the gauge is what the crew is ready for, and it grows while you keep the needle near its end. Paddlers are marked `L` if they're late and `E` if they're early, and `*` is a clash of blades. If the crew scatters, ease back into the green and hold steady. Under 55 seconds is good, and under 50 is hard.
@@ -27,6 +28,8 @@ The strip above the river shows the whole course, with `Y` for you, and `G` for 
 | Final | Golden Dragons | From 80, rising faster to 125 |
 
 A rival has a crew just like yours. Win, and you go on to the next round. After your first loss you race that round again, and a second puts you out. Giving up is a loss, and a dead heat is raced again at no cost. Every race that you finish counts for your ghost.
+
+To go straight to a round, press its number at any start line or on any finish card. That begins a new regatta, with your second chance unused. You can win the final from there, but you only win the regatta by beating all four rivals, so for that begin with g or 1.
 
 ## Limits
 - A terminal can't tell a held key from taps, so a key that repeats at a playable tempo counts as drumming.

@@ -2,7 +2,7 @@
 import ./ghost { Ghost }
 import ./race { Race }
 import ./regatta { Outcome, Regatta, Result, Standing, outcome_of }
-import ./rival { has_beats_of }
+import ./rival { Rival, has_beats_of }
 
 // The time is noted several times a second, so a longer gap means that the program was suspended.
 const longest_frame = 1s
@@ -135,6 +135,12 @@ pub fn Game.restart(edit self) {
 pub fn Game.toggle_regatta(edit self) {
   if @stage() is :racing { return }
   self = @lined_up(if @is_in_regatta() { none } else { Regatta.new(:mill_ducks) })
+}
+
+// Begins a new regatta at this rival's round, in place of any other, unless a race is on.
+pub fn Game.pick_round(edit self, rival: Rival) {
+  if @stage() is :racing { return }
+  self = @lined_up(Regatta.new(rival))
 }
 
 // The start line of a race in `regatta`, or of one against the ghost if that's none.

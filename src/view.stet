@@ -6,6 +6,7 @@ import ./card
 import ./game { Game }
 import ./hud
 import ./keyboard { Input }
+import ./rival { Rival }
 import ./scene
 import ./strip
 
@@ -13,7 +14,7 @@ const frame_time = 25ms
 
 // This runs again after every key or timer, so the state only changes inside a handler.
 pub fn show(edit game: Game, palette: ColorSupport, take_inputs: fn() -> List<Input>) {
-  if ui.every("frame", frame_time) or " rg".chars.any(key => ui.is_pressed(:char(key))) {
+  if ui.every("frame", frame_time) or " rg1234".chars.any(key => ui.is_pressed(:char(key))) {
     for input in take_inputs() { play(edit game, input) }
   }
 
@@ -44,6 +45,7 @@ fn play(edit game: Game, input: Input) {
     some(:char(' ')) => game.beat()
     some(:char('r')) => game.restart()
     some(:char('g')) => game.toggle_regatta()
+    some(:char(digit)) if digit is '1'..='4' => game.pick_round(Rival.all[Int(digit) - Int('1')])
     else => {}
   }
 }

@@ -358,6 +358,78 @@ test "a stop of five seconds moves neither boat, and leaves the rival's times as
   expect column(player.screen(), 1) == ["20.15", "37.93", "55.71", "73.49"]
 }
 
+// It's the start line of that round, with the second chance unused.
+fn is_fresh_start(screen: Str, round: Str) -> Bool {
+  says(screen, ["Regatta: the {round}", "200 m to go", "still have your second chance"])
+}
+
+test "1 to 4 pick a round at the start line, and the other digits do nothing" {
+  var player = Player {}
+  first = player.screen()
+  for digit in ["0", "5", "6", "7", "8", "9"] { expect player.press(digit) == first }
+
+  semi = player.press("3")
+  expect is_fresh_start(semi, "semi-final") and semi.contains("You race the Herons")
+  heat = player.press("1")
+  expect is_fresh_start(heat, "heat") and heat.contains("You race the Mill Ducks")
+  expect player.press("g") == first
+}
+
+test "from a round that I picked, a loss uses my second chance, and a win takes me on" {
+  var player = Player {}
+  _ = player.press("2")
+  expect says(player.race_at(750ms), ["Finished in 73.49 s", "The Firecrackers won by 6.72 s"])
+  _ = player.press("r")
+  won = player.race(t => herons(t))
+  expect says(won, ["Finished in 57.92 s", "You beat the Firecrackers by 8.85 s"])
+  expect says(player.press("r"), ["Regatta: the semi-final", "used your second chance"])
+}
+
+test "when the Golden Dragons put me out, 4 gives me another go at them" {
+  var player = Player {}
+  _ = player.press("4")
+  lost = player.race(t => herons(t))
+  expect column(lost, 1)[3] == "54.29" and lost.contains("The Golden Dragons won by 3.63 s")
+  expect player.press("r r").contains("You're out")
+  expect is_fresh_start(player.press("4"), "final")
+  expect player.press("g").contains("Time to beat: 57.92 s")
+}
+
+test "digits that I press ten seconds in leave a dead heat with the Herons as it was" {
+  var player = Player {}, theirs = Rival.herons.run()
+  _ = player.press("3")
+  for due in theirs.drum.beats[1..] + [theirs.now] {
+    now = player.game.race.now
+    if now < 10s <= due {
+      _ = player.press(" ", 10s - now)
+      _ = player.press("14", due - 10s)
+    } else {
+      _ = player.press(" ", due - now)
+    }
+  }
+
+  expect player.game.race == theirs
+  expect says(player.screen(), ["Finished in 57.92 s", "A dead heat with the Herons"])
+  expect is_fresh_start(player.press("r"), "semi-final")
+}
+
+test "a round that I pick after giving up has a new second chance" {
+  var player = Player {}
+  expect says(player.press("g r"), ["You gave up", "The Mill Ducks won the heat"])
+  expect is_fresh_start(player.press("2"), "quarter-final")
+}
+
+test "with no regatta, a digit does nothing until the finish card" {
+  var player = Player {}
+  for _ in 0..6 { _ = player.press(" ", 760ms) }
+  before = player.press(" ", 440ms)
+  expect player.game.race.now == 5s and player.press("2") == before
+  _ = player.press("", 320ms)
+  expect says(player.race_at(760ms), ["Finished in 74.50 s", "No ghost yet"])
+  expect is_fresh_start(player.press("2"), "quarter-final")
+  expect player.press("g").contains("Time to beat: 74.50 s")
+}
+
 // Expects all of the card to be on the screen, and the river to be untouched from the tips of the
 // player's paddles down.
 fn Player.expect_card_above_boat(edit self) {
@@ -394,7 +466,16 @@ test "at 80 by 24, every card fits, and none hides my boat" {
 
 type Columns = Int where 0 <= it <= 250
 type Rows = Int where 0 <= it <= 70
-type Action = tap(wait_ms: u8) | taps_at_once | rest | restart | regatta | resize(Columns, Rows)
+type Digit = Int where 0 <= it <= 9
+
+type Action =
+  | tap(wait_ms: u8)
+  | taps_at_once
+  | rest
+  | restart
+  | regatta
+  | digit(Digit)
+  | resize(Columns, Rows)
 
 test "any keys, at any size, can be drawn" (actions: [Action; 8]) {
   var player = Player {}
@@ -405,6 +486,7 @@ test "any keys, at any size, can be drawn" (actions: [Action; 8]) {
       :rest => player.press("", 1s)
       :restart => player.press("r")
       :regatta => player.press("g")
+      :digit(digit) => player.press("{digit}")
       :resize(columns, rows) => {
         player.session.resize((columns, rows))
         player.screen()

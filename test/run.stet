@@ -36,6 +36,8 @@ fn main() {
   wait_for(terminal, edit screen, "199 m to go")
   terminal.add("rg".bytes)
   wait_for(terminal, edit screen, "You race the Mill Ducks")
+  terminal.add("4".bytes)
+  wait_for(terminal, edit screen, "You race the Golden Dragons")
   terminal.add("q".bytes)
 
   // Read to the end, since it can't end while the terminal's buffer is full.
