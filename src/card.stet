@@ -22,7 +22,7 @@ pub fn of(game: Game) -> Card? {
     :ready if game.best is some(best) => Card {
       title: "Time to beat: {seconds(best.now)}",
       lines: ["Tap space to start"],
-      prompt: "Or press g for a regatta",
+      prompt: "Or press g for a regatta, or 1 to 4 to pick a round",
     }
     :ready => Card {
       title: "DRAGON BOAT DRUMMER",
@@ -30,7 +30,7 @@ pub fn of(game: Game) -> Card? {
         "Tap space in time with the blinking drum to start.",
         "Then speed up gently, and keep the needle near the end of the green.",
       ],
-      prompt: "Or press g for a regatta, against four rival crews.",
+      prompt: "Or press g for a regatta against four rivals, or 1 to 4 to pick a round.",
     }
     :finished if game.regatta is some(regatta) and game.standing() is some(standing) =>
       regatta_finish(game, regatta, standing)

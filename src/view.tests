@@ -82,7 +82,7 @@ test "the first screen says how to play" {
     expect screen.contains(words)
   }
 
-  expect screen.contains("press g for a regatta")
+  expect says(screen, ["press g for a regatta", "1 to 4 to pick a round"])
 }
 
 test "a beat has the time of its key, even between frames" {
@@ -392,7 +392,7 @@ test "when the Golden Dragons put me out, 4 gives me another go at them" {
   expect column(lost, 1)[3] == "54.29" and lost.contains("The Golden Dragons won by 3.63 s")
   expect player.press("r r").contains("You're out")
   expect is_fresh_start(player.press("4"), "final")
-  expect player.press("g").contains("Time to beat: 57.92 s")
+  expect says(player.press("g"), ["Time to beat: 57.92 s", "1 to 4 to pick a round"])
 }
 
 test "digits that I press ten seconds in leave a dead heat with the Herons as it was" {
