@@ -184,6 +184,31 @@ test "a rival takes no notice of me" {
   })
 }
 
+test "a rival races the same race, whichever round I began at" {
+  set_time_limit(120s)
+  first = each(Rival.all)
+  var game = Game.new()
+  game.pick_round(first)
+  for rival in Rival.all[Int(first)..] {
+    game.restart()
+    var alone = Ghost.new(rival.run())
+    while game.stage() is not :finished {
+      game.beat()
+      game.wait(1m * 1000 / (game.race.crew.ready_tempo + 4000))
+      alone.run_until(game.race.now)
+      expect game.opponent == alone
+    }
+  }
+}
+
+test "the wins of a regatta that I left don't count in the one that I pick" {
+  var game = in_the_heat()
+  for _ in 0..3 { game.race_as(:golden_dragons) }
+  expect game.standing() is some(:still_in(next)) and next.rival == :golden_dragons
+  game.pick_round(:golden_dragons)
+  expect game.regatta?.after(:won) is some(:won_without_title)
+}
+
 test "a regatta race that I finish counts for my ghost, won or lost, and a rival's never does" {
   var game = in_the_heat()
   lost = game.race_at(1s)

@@ -236,6 +236,7 @@ test "the Firecrackers' clashes are in plain sight, and their paddlers have no m
 test "confetti falls for winning the final, and for no other race" {
   rival = each(Rival.all)
   var game = at_the_start_against(rival), scraps = 0
+  if each(false, true) { game.pick_round(rival) }
   game.win()
   picture = draw(game, 80, 40)
   for x in 0..80 {

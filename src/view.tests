@@ -464,6 +464,45 @@ test "at 80 by 24, every card fits, and none hides my boat" {
   }
 }
 
+test "the card only says that I won the regatta if I beat all four rivals" {
+  set_time_limit(120s)
+  digit = each(1..=4)
+  var player = Player {}
+  for round in digit..=4 {
+    _ = player.press(if round == digit { "{digit}" } else { "r" })
+    expect player.race(t => sprint(t)).contains("You beat the")
+  }
+
+  won = player.screen()
+  expect says(won, ["You beat the Golden Dragons", "g regatta"])
+  expect won.contains("CHAMPIONS") == (digit == 1)
+  expect won.contains("You won the regatta") == (digit == 1)
+  expect won.contains("You won the final") == (digit > 1)
+  player.expect_card_above_boat()
+
+  finished = copy player.game
+  for (key, next) in [("r", "Time to beat: 52."), ("g", "the heat"), ("3", "the semi-final")] {
+    player.game = finished
+    expect says(player.press(key), [next, "200 m to go"])
+  }
+}
+
+test "no digit changes a race that's on, whoever it's against" {
+  start = each("", "g", "4", "2 rr")
+  var players = [Player {}, Player {}]
+  for edit player in players { _ = player.press(start) }
+  for wait in [0s, 750ms, 3ms] {
+    for n, digits in ["", "0123456789"] {
+      _ = players[n].press(" ", wait)
+      _ = players[n].press(digits, 100ms)
+    }
+
+    expect players[0].screen() == players[1].screen()
+    expect players[0].game.race == players[1].game.race
+    expect players[0].game.opponent == players[1].game.opponent
+  }
+}
+
 type Columns = Int where 0 <= it <= 250
 type Rows = Int where 0 <= it <= 70
 type Digit = Int where 0 <= it <= 9
