@@ -41,8 +41,9 @@ To go straight to a round, press its number at any start line or on any finish c
 - In every tick of a race, the boat is driven by the crew's own blades and by nothing else. It gains no more speed than the blades that are in the water and clear of the others could give it alone, and a lifted or clashing blade never helps. It never drifts backward, and a tap by itself moves neither the boat nor a paddle. That the screen shows those same blades, and that clashes and raggedness slow the boat, is only tested.
 - A stroke is timed by the tick in which its blade enters the water. It's judged late or early exactly when it was more than 60 ms after or before the nearest beat played, and no beat still to come could be nearer. The mark that the screen is given is the verdict on the paddler's last stroke as soon as that's certain, and until then on the one before. There's no verdict only while neither is certain. Timing the keys and drawing the marks are only tested.
 - The best run is the fastest finished race of the session, and it's the one that the ghost is given outside a regatta. The ghost keeps up with the player's clock, has every paddle and the boat where they were at that time in its race, and finishes in the same time. Drawing it is only tested.
-- In a regatta, the other boat replays a race that has the beats of that round's rival and no others, whatever you do. All that's proved of your races holds for it too, and anyone who plays those beats to the finish gets the same time. That the beats have the right tempos is only tested.
+- In a regatta, the other boat replays a race that has the beats of that round's rival and no others, whatever you do and however you got to that round. All that's proved of your races holds for it too, and anyone who plays those beats to the finish gets the same time. That the beats have the right tempos is only tested.
 - A regatta is won exactly when all four rivals have been beaten in order, which is with one loss at most, and you're out exactly at your second loss. It only gains the result of the race that has just ended. That's a win if you finished in a faster time, and a loss if you were slower or gave up, and a race that has begun can't be left in any other way. That the keys lead where they should, and the cards' words, are only tested.
+- Picking a round changes nothing while a race is on. At any other time, it puts you at that round's start line, with no results and your second chance unused. That the keys 1 to 4 pick the right rounds, and that the other digits do nothing, is only tested.
 - A finished race has a time for each of 50, 100, 150 and 200 m. Each is the tick in which the boat got there, and the last is the race's time. The average "Together", and printing the table, are only tested.
 - On the strip, each boat's marker has a cell of its own. Until a boat finishes, the one that has gone farther is in front, or yours if you're level. From then on, the winner's is on the finish line with the other behind it, and after a dead heat yours is. How far along the strip a racing boat is shown, and drawing the letters in those cells, are only tested.
 - A beat that comes 750 ms or more after the one before, which is 80 a minute or slower, never alarms the crew. While the crew hears a tempo that it's ready for, everyone's fluster fades in every tick.
@@ -58,7 +59,7 @@ The proofs say nothing of a call that panics. Arithmetic, indexes and that time 
 - A rush sends late strokes from the bow to the stern, and then blades clash and the boat slows.
 - About five seconds of steady drumming, at any tempo from 45 to the end of the green, brings a scattered crew back. The clashes stop within four seconds, the marks clear within seven, and the boat has nine tenths of its speed within ten. It's tried with an exactly even beat, after generated spells of drumming and on waves that are set up by hand. With taps that are up to 30 ms off at any of those tempos, or gaps that are off by up to 40 ms at 45 to 80, the crew is together and clear of clashes within five seconds, though marks still come and go.
 - The race has just the beats that were played, at the times that they arrived, however slow the terminal is to show the frames.
-- The rivals make their times, only the Firecrackers clash, and no rival's paddlers are marked. A whole regatta is played from the keys, with wins, losses, a dead heat, giving up and a pause.
+- The rivals make their times, only the Firecrackers clash, and no rival's paddlers are marked. A whole regatta is played from the keys, with wins, losses, a dead heat, giving up and a pause. The final is also won from each of the four rounds, and only the regatta that began at the heat makes you champion.
 - The strip and the status line agree with the finish card, in generated races against the ghost, photo finishes and dead heats.
 - At 80 by 24, every card fits, and none hides your boat.
 - The screen can be drawn at any size.

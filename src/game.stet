@@ -50,10 +50,12 @@ pub type Game {
   }
 
   // A regatta begins with no results, and only ever gains that of the race that has just ended.
+  // The round that it began at never changes.
   claim every method {
     if @regatta is some(after) {
       (@stage() is :ready and after.results.is_empty())
         or (old @regatta is some(before)
+          and after.first_rival == before.first_rival
           and if @stage() is :ready and (old self).outcome() is some(outcome) {
             after.results == before.results + [Result { rival: before.rival, outcome }]
           } else {
@@ -123,6 +125,8 @@ pub fn Game.is_in_regatta(self) -> Bool {
 // Goes to the start line of the next race. But a regatta race that's still on is only given up, so
 // that the player sees what that has cost.
 pub fn Game.restart(edit self) {
+  claim if @regatta is some(regatta) { regatta.first_rival == (old @regatta)?.first_rival }
+
   match @stage() {
     :ready => {}
     :racing if @regatta is not none => @has_given_up = true
@@ -133,12 +137,24 @@ pub fn Game.restart(edit self) {
 
 // Begins a regatta, or leaves the one that the player is in, unless a race is on.
 pub fn Game.toggle_regatta(edit self) {
+  claim if @stage() is :ready and @regatta is some(regatta) { regatta.rival == :mill_ducks }
+
   if @stage() is :racing { return }
   self = @lined_up(if @is_in_regatta() { none } else { Regatta.new(:mill_ducks) })
 }
 
 // Begins a new regatta at this rival's round, in place of any other, unless a race is on.
 pub fn Game.pick_round(edit self, rival: Rival) {
+  claim if (old self).stage() is :racing {
+    identical(self, old self)
+  } else {
+    @stage() is :ready
+      and @regatta is some(regatta)
+      and regatta.rival == rival
+      and regatta.has_second_chance
+      and regatta.results.is_empty()
+  }
+
   if @stage() is :racing { return }
   self = @lined_up(Regatta.new(rival))
 }

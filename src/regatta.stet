@@ -43,8 +43,10 @@ pub fn Regatta.after(self, outcome: Outcome) -> Standing {
   claim if result is :champion { losses(all_results) <= 1 }
   claim (result is :out) == (losses(all_results) >= 2)
 
-  // No race is forgotten or made up.
-  claim if result is :still_in(next) { next.results == all_results }
+  // No race is forgotten or made up, and no more rounds are skipped.
+  claim if result is :still_in(next) {
+    next.results == all_results and next.first_rival == @first_rival
+  }
 
   results: ProofOnly<List<Result>> = proof_only(all_results)
   match outcome {
