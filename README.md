@@ -38,17 +38,27 @@ To go straight to a round, press its number at any start line or on any finish c
 - A beat that's slower than 45 a minute may not bring a scattered crew back.
 
 ## What's proved
-- In every tick of a race, the boat is driven by the crew's own blades and by nothing else. It gains no more speed than the blades that are in the water and clear of the others could give it alone, and a lifted or clashing blade never helps. It never drifts backward, and a tap by itself moves neither the boat nor a paddle. That the screen shows those same blades, and that clashes and raggedness slow the boat, is only tested.
-- A stroke is timed by the tick in which its blade enters the water. It's judged late or early exactly when it was more than 60 ms after or before the nearest beat played, and no beat still to come could be nearer. The mark that the screen is given is the verdict on the paddler's last stroke as soon as that's certain, and until then on the one before. There's no verdict only while neither is certain. Timing the keys and drawing the marks are only tested.
-- The best run is the fastest finished race of the session, and it's the one that the ghost is given outside a regatta. The ghost keeps up with the player's clock, has every paddle and the boat where they were at that time in its race, and finishes in the same time. Drawing it is only tested.
-- In a regatta, the other boat replays a race that has the beats of that round's rival and no others, whatever you do and however you got to that round. All that's proved of your races holds for it too, and anyone who plays those beats to the finish gets the same time. That the beats have the right tempos is only tested.
-- A regatta is won exactly when all four rivals have been beaten in order, which is with one loss at most, and you're out exactly at your second loss. It only gains the result of the race that has just ended. That's a win if you finished in a faster time, and a loss if you were slower or gave up, and a race that has begun can't be left in any other way. That the keys lead where they should, and the cards' words, are only tested.
-- Picking a round changes nothing while a race is on. At any other time, it puts you at that round's start line, with no results and your second chance unused. That the keys 1 to 4 pick the right rounds, and that the other digits do nothing, is only tested.
-- A finished race has a time for each of 50, 100, 150 and 200 m. Each is the tick in which the boat got there, and the last is the race's time. The average "Together", and printing the table, are only tested.
-- On the strip, each boat's marker has a cell of its own. Until a boat finishes, the one that has gone farther is in front, or yours if you're level. From then on, the winner's is on the finish line with the other behind it, and after a dead heat yours is. How far along the strip a racing boat is shown, and drawing the letters in those cells, are only tested.
-- A beat that comes 750 ms or more after the one before, which is 80 a minute or slower, never alarms the crew. While the crew hears a tempo that it's ready for, everyone's fluster fades in every tick.
-- Whatever was played before, the crew isn't alarmed once the last nine taps are each within 30 ms of an even beat, at a tempo from 45 to 120 that it's ready for. A tempo that's rising or faster than that, and that the crew then stays together, are only tested.
-- Nobody is more flustered than the paddler ahead of them. A heard tempo of 175 or more alarms the crew fully however far it was coaxed, and one of 300 or more flusters everyone at once. That a lesser rush flusters anyone, and what fluster does to the strokes, is only tested.
+The proofs are about the game's rules, which move a race on in ticks of 10 ms. What each key does, when it arrived, and all that's drawn or written on the screen are only tested. So is telling when a race is on, which is from your first beat until you finish or give up.
+
+- **Speed comes from the blades.** The boat gains no more speed than its pulling blades could give it, and a lifted or clashing blade never helps. It never drifts backward, and a tap by itself moves neither the boat nor a paddle. That clashes and raggedness slow the boat is only tested.
+- **The marks are true.** A stroke is late or early exactly when its blade enters the water more than 60 ms from the nearest beat that you played. While a beat that's still to come could change that, the paddler is judged on the stroke before, if that one is certain.
+- **The ghost is your best run.** Outside a regatta, you race your fastest finished race of the session. It keeps to your race's clock, repeats every stroke, and finishes in the same time.
+- **A rival always races the same race,** whatever you do and however you got to its round. It races by your rules, and if you play its beats, you tie. That its beats have the tempos in the table is only tested.
+- **A regatta's results are real.** A faster finish is a win, and a slower one or giving up is a loss. Short of quitting, finishing and giving up are the only ways out of a regatta race.
+- **Four wins in order take the title, and a second loss puts you out.** No other results do either. That the game keeps your wins and losses from one race to the next, and goes by them, is only tested.
+- **Picking a round starts afresh.** It puts you at that round's start line, with no results and your second chance unused. While a race is on, it changes nothing.
+- **The times are real.** A finished race has the time when the boat got to each of 50, 100, 150 and 200 m, and the last is the race's time. The average "Together" is only tested.
+- **The strip has the leader in front.** The two markers never share a cell. Once a boat has finished, the winner's is on the finish line. If you're level, or it's a dead heat, yours is in front. How far along a racing boat is shown is only tested.
+
+A rush *alarms* the crew, and alarm makes paddlers *flustered*, so that they hesitate. The crew goes by the tempo that it *hears*, which smooths over an uneven hand.
+
+- **Easy drumming never alarms the crew.** That's any beat that comes 750 ms or more after the one before, which is 80 a minute or slower.
+- **Nor does a steady hand,** whatever was played before. That's once the last nine taps are each within 30 ms of an even beat, at a tempo from 45 to 120 that the crew is ready for. A rising or faster tempo is only tested.
+- **Fluster fades** in every tick while the crew hears a tempo that it's ready for.
+- **Fluster starts at the bow.** Nobody is more flustered than the paddler ahead of them.
+- **No coaxing gets the crew ready for mashing.** Hearing 175 a minute or more alarms it fully, and 300 or more flusters everyone at once. That mashing is heard as such a tempo is only tested.
+
+Beyond that, how alarm turns into fluster, and what fluster does to the strokes, are only tested.
 
 The proofs say nothing of a call that panics. Arithmetic, indexes and that time never runs backward are checked at run time.
 
