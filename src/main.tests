@@ -3,6 +3,7 @@ import sim
 import sockets { FakeSignals }
 import system { FakeEnv, FakeLog, FakeStdin, FakeStdout }
 import unix { FakeTerminal }
+import ./units { per_minute }
 
 with Env = FakeEnv.new(),
   Log = FakeLog.new(),
@@ -79,6 +80,7 @@ fn play_on(slow: SlowTerminal, keys: [(Duration, Str)]) -> Game {
   for (time, key) in keys { Stdin.after(time, key) }
   quit_at = (keys.last()?.0 else 0s) + 100ms
   Stdin.after(quit_at, "q")
+  Signals.after(quit_at + 20s, :term)  // If the q is lost, the test fails and doesn't hang.
 
   var game = Game.new()
   start = Clock.monotonic()
@@ -126,4 +128,34 @@ test "however slow the terminal is, the race has just the beats that were played
   }
 
   expect play_on(slow, keys).race.drum.beats == played.map(at => at - played[0])
+}
+
+fn play(keys: [(Duration, Str)]) -> Game { play_on(SlowTerminal { delays: [0s] }, keys) }
+
+test "Alt-[ just before a tap costs that tap at most, and q still quits" {
+  set_time_limit(120s)
+  lead = each(30ms, 200ms)
+  taps = List.filled_by(27, count => 750ms * count)
+  var keys: List<(Duration, Str)> = [(500ms, "g")]
+  keys.extend(taps.map(tap => (1s + tap, " ")))
+  keys.insert(11, (1s + taps[10] - lead, "\x1b["))
+  keys.push((1s + 19900ms, ""))
+
+  race = play(keys).race
+  expect race.drum.beats == taps or (lead == 30ms and race.drum.beats == taps[..10] + taps[11..])
+  expect race.cue()?.tempo == 80 * per_minute and race.crew.togetherness() >= 90
+}
+
+test "q quits soon after Alt-[ and a space" {
+  run_as_written()
+  Stdin.after(1s, "\x1b[")
+  Stdin.after(1030ms, " ")
+  Stdin.after(2030ms - each(0ms, 250ms), "q")
+  Signals.after(3s, :term)
+  expect main() == 0
+}
+
+test "F5 and Ctrl-Up do nothing" {
+  game = play([(1s, "\x1b[15~"), (2s, "\x1b[1;5A")])
+  expect game.stage() == :ready and game.regatta is none
 }
