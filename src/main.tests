@@ -3,6 +3,7 @@ import sim
 import sockets { FakeSignals }
 import system { FakeEnv, FakeLog, FakeStdin, FakeStdout }
 import unix { FakeTerminal }
+import ./strays
 import ./units { per_minute }
 
 with Env = FakeEnv.new(),
@@ -158,4 +159,20 @@ test "q quits soon after Alt-[ and a space" {
 test "F5 and Ctrl-Up do nothing" {
   game = play([(1s, "\x1b[15~"), (2s, "\x1b[1;5A")])
   expect game.stage() == :ready and game.regatta is none
+}
+
+test "no stray key stops me from drumming, or from quitting by q" {
+  set_time_limit(120s)
+  stray = each(strays.unfinished)
+  taps = List.filled_by(4, count => (1030ms + 240ms * count, " "))
+  beats = play([(1s, stray[..])] + taps + [(2s, stray[..]), (2030ms, " ")]).race.drum.beats
+  expect beats.first_items(3) == [0s, 240ms, 480ms]
+}
+
+test "no stray key stops me from quitting by Ctrl-C" {
+  run_as_written()
+  Stdin.after(1s, each(strays.unfinished))
+  Stdin.after(1500ms, "\x03")
+  Signals.after(2s, :term)
+  expect main() == 130 and Signals.exit_signal is none
 }
