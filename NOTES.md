@@ -16,6 +16,7 @@
 10. The strip never shows the loser of a race in front of its winner at the finish.
 11. A rival races just the same race, however I got to its round.
 12. A digit never changes a race that's on.
+13. No stray key can stop me from drumming or quitting.
 
 ## Other rules
 - A hand is steady if every tap is within 30 ms of when it was due, early or late, in any pattern. On a rise from 75 to 120, by one a second, it finishes in under 60 s. From five seconds in, the crew is at least 80% together and no blades clash.
@@ -34,6 +35,7 @@
 - If the drum stops, the crew paddles on at its own paces and drifts apart. Beats more than two seconds apart set no tempo.
 - Space does nothing after the finish. A race that's given up doesn't count, and a dead heat leaves the old ghost.
 - The race is paused, for both boats, if the program is stopped for more than a second, as by Ctrl-Z. A slow or stalled terminal only loses frames: the race goes on, and each tap counts from when it arrived.
+- Whatever bytes a stray key sends, it costs me the next key at most, and only if that comes within half a second. Bytes that come within 10 ms of the last count as the same key's, and so do digits within 50 ms, since that's what a function key looks like. Arrow keys, function keys and pastes do nothing. A paste whose end never comes is over when I press one of the game's keys.
 - A rival's first beat falls with mine. After a beat at t seconds, its next comes 60 / tempo seconds later, rounded down to a microsecond. The Mill Ducks' tempo is 80. The Firecrackers' is 80 + 2t before 20 s, then 150 before 25 s, then 90. The Herons' is 75 + t, up to 120. The Golden Dragons' is 80 + 1.2t, up to 125.
 - A rival is a solid boat in its own colors, in the ghost's lane. Its clashes are shown, but only my paddlers get early and late marks.
 - The status line gives the gap to the rival, by name, until it has finished. I then race on to the line. If I finish or give up first, the other boat stops where it is.

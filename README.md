@@ -33,6 +33,7 @@ To go straight to a round, press its number at any start line or on any finish c
 
 ## Limits
 - A terminal can't tell a held key from taps, so a key that repeats at a playable tempo counts as drumming.
+- Nor can it tell a stray key from the start of a paste that never ends. So if a slow line cuts a paste up, and one piece is just a space or another of the game's keys, that may count as a key, and so may the rest.
 - A very large terminal can delay a tap while a frame is worked out: by about 13 ms at 500 by 140, and 40 ms at 1000 by 280.
 - A terminal under 24 rows or 60 columns has no strip, and the finish card loses its table if that won't fit above your boat.
 - A beat that's slower than 45 a minute may not bring a scattered crew back.
@@ -69,6 +70,7 @@ The proofs say nothing of a call that panics. Arithmetic, indexes and that time 
 - A rush sends late strokes from the bow to the stern, and then blades clash and the boat slows.
 - About five seconds of steady drumming, at any tempo from 45 to the end of the green, brings a scattered crew back. The clashes stop within four seconds, the marks clear within seven, and the boat has nine tenths of its speed within ten. It's tried with an exactly even beat, after generated spells of drumming and on waves that are set up by hand. With taps that are up to 30 ms off at any of those tempos, or gaps that are off by up to 40 ms at 45 to 80, the crew is together and clear of clashes within five seconds, though marks still come and go.
 - The race has just the beats that were played, at the times that they arrived, however slow the terminal is to show the frames.
+- A stray key costs you the next key at most, and only if that comes within half a second, so it can't stop you from drumming or quitting. It's tried with generated bytes, and with the front of each kind of escape sequence, followed by keys at least 10 ms apart, or digits at least 50 ms apart. Arrow keys, function keys and pastes do nothing. They're tried in pieces too.
 - The rivals make their times, only the Firecrackers clash, and no rival's paddlers are marked. A whole regatta is played from the keys, with wins, losses, a dead heat, giving up and a pause. The final is also won from each of the four rounds, and only the regatta that began at the heat makes you champion.
 - The strip and the status line agree with the finish card, in generated races against the ghost, photo finishes and dead heats.
 - At 80 by 24, every card fits, and none hides your boat.

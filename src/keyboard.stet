@@ -9,6 +9,20 @@ const longest_wait = 250ms
 
 const max_input_bytes = 4096
 
+// The keys that the view plays, and those that the screen's library looks out for: q, Ctrl-C,
+// Ctrl-L and Ctrl-Z.
+pub const game_keys = " rg1234"
+const screen_keys = "q\x03\x0c\x1a"
+
+// No hand presses one key this soon after another.
+const shortest_key_gap = 10ms
+
+// Function keys have digits in them, and over a slow line their bytes may be up to this far apart.
+const shortest_digit_gap = 50ms
+
+// A paste's next piece may have nothing but the game's keys in it, if it comes sooner than this.
+const longest_paste_gap = 500ms
+
 // A time on the program's clock, and the key that was pressed then, if one was.
 pub data Input { time: Duration, key: tui.Key? = none }
 
@@ -17,6 +31,9 @@ pub type KeyLog {
   // When the parser last got any bytes.
   typed_at: Duration = 0s,
   inputs: List<Input> = [],
+  // The bytes of whole keys, for the screen's library. Its own parser would wait for the rest of
+  // anything less, and miss a q or a Ctrl-C.
+  unread: List<u8> = [],
 }
 
 pub fn KeyLog.new() -> KeyLog { KeyLog {} }
@@ -30,6 +47,8 @@ pub fn KeyLog.note(edit self, bytes: [u8], time: Duration) {
   }
 
   if not bytes.is_empty() {
+    // A stray key may have begun a sequence or a paste that will never end.
+    if @are_new_keys(bytes, time - @typed_at) { @parser = tui.InputParser.new(max_input_bytes) }
     @parser.push(bytes)
     @typed_at = time
     @note_keys(time)
@@ -38,24 +57,46 @@ pub fn KeyLog.note(edit self, bytes: [u8], time: Duration) {
   @inputs.push(Input { time })
 }
 
+// Whether `bytes`, which came `gap` after the last ones, are keys of their own. If not, they may be
+// the rest of what those began.
+fn KeyLog.are_new_keys(self, bytes: [u8], gap: Duration) -> Bool {
+  if gap < shortest_key_gap { return false }
+
+  are_all_used = bytes.all(byte => is_used(byte))
+  if @parser.bytes_to_end_paste() is not none {
+    are_all_used and (bytes.size == 1 or gap >= longest_paste_gap)
+  } else if bytes[0].is_digit() {
+    are_all_used and gap >= shortest_digit_gap
+  } else {
+    is_used(bytes[0]) or bytes.starts_with("\x1b")
+  }
+}
+
+fn is_used(byte: u8) -> Bool { game_keys.has(byte) or screen_keys.has(byte) }
+
 fn KeyLog.note_keys(edit self, time: Duration) {
   while @parser.next() is some(event) {
     if event is :key(key, :plain) { @inputs.push(Input { time, key }) }
+    if event is :key(:char(_), :plain | :ctrl) { @unread.extend(@parser.last_bytes()) }
   }
 }
 
 // Returns what has been noted since the last call, in order.
 pub fn KeyLog.take_inputs(edit self) -> List<Input> { replace(edit @inputs, []) }
 
-// What `listen` has read. The screen's library still needs the bytes, for keys such as Ctrl-C.
-pub type Inbox { start: MonotonicTime, log: KeyLog = KeyLog.new(), unread: List<u8> = [] }
+fn KeyLog.take_bytes(edit self, max_bytes: Size) -> List<u8>? {
+  if @unread.is_empty() { return none }
+
+  rest = @unread.split_off(min(max_bytes, @unread.size))
+  replace(edit @unread, rest)
+}
+
+// What `listen` has read.
+pub type Inbox { start: MonotonicTime, log: KeyLog = KeyLog.new() }
 
 pub fn Inbox.new() -> Inbox { Inbox { start: Clock.monotonic() } }
 
-fn Inbox.receive(edit self, bytes: [u8]) {
-  @log.note(bytes, Clock.monotonic() - @start)
-  @unread.extend(bytes)
-}
+fn Inbox.receive(edit self, bytes: [u8]) { @log.note(bytes, Clock.monotonic() - @start) }
 
 // Returns the inputs since the last call, in order. The last of them has the present time.
 fn Inbox.take_inputs(edit self) -> List<Input> {
@@ -63,12 +104,7 @@ fn Inbox.take_inputs(edit self) -> List<Input> {
   @log.take_inputs()
 }
 
-fn Inbox.take_bytes(edit self, max_bytes: Size) -> List<u8>? {
-  if @unread.is_empty() { return none }
-
-  rest = @unread.split_off(min(max_bytes, @unread.size))
-  replace(edit @unread, rest)
-}
+fn Inbox.take_bytes(edit self, max_bytes: Size) -> List<u8>? { @log.take_bytes(max_bytes) }
 
 pub shared port Keyboard = Inbox { receive, take_inputs, take_bytes }
 

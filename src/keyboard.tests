@@ -33,7 +33,11 @@ fn expect_keys_after(stray: [u8], presses: [(Duration, Char)]) {
   for n, (pause, key) in presses {
     time += pause
     log.note("{key}", time)
-    noted = log.take_game_keys()
+    var noted = log.take_game_keys()
+
+    // The stray bytes may have a 2 of their own, which is held back in case it begins a paste.
+    if n == 0 and stray.contains("[2") { noted.retain(input => input.key != :char('2')) }
+
     may_be_lost = n == 0 and time < 500ms
     expect noted == [Input { time, key: :char(key) }] or (may_be_lost and noted.is_empty())
   }
@@ -57,9 +61,25 @@ test "whatever bytes a stray key sends, it costs the next key at most" (
       :restart(ms) => (1ms * ms, 'r')
       :regatta(ms) => (1ms * ms, 'g')
       :quit(ms) => (1ms * ms, 'q')
-      :digit(ms) => (1ms * ms, '2')
+      :digit(ms) => (1ms * ms, '3')
     }),
   )
+}
+
+test "whatever bytes a stray key sends, the screen's library isn't left waiting for more" (
+  front: u8,
+  rest: List<u8>,
+) {
+  var log = KeyLog.new(), parser = tui.InputParser.new(max_input_bytes)
+  log.note(concat([strays.unfinished[front % strays.unfinished.size], rest]), 0s)
+  log.note([], 2s)
+  while log.take_bytes(max_input_bytes) is some(bytes) { parser.push(bytes) }
+  while parser.next() is not none {}
+  expect not parser.is_waiting() and parser.bytes_to_end_paste() is none
+}
+
+test "a stray key that ends like the front of a paste costs no q" {
+  expect_keys_after("\x1b[[\x1b[2", [(50ms, 'q'), (50ms, 'q')])
 }
 
 test "no unfinished sequence swallows a key that's held, or pressed over and over" {
@@ -94,7 +114,7 @@ test "a function key does nothing, even if its end is held up" {
   expect log.take_game_keys().is_empty()
 }
 
-test "a paste isn't drumming, however it's cut up on the way" {
+test "a paste isn't drumming, even if it arrives in pieces" {
   paste = "\x1b[200~a  b c\x1b[201~"
   (first, last) = (each(6..12), each(13..paste.size))
   pause = each(0ms, 100ms, 2s)

@@ -5,7 +5,7 @@ import extra/tui { Run }
 import ./card
 import ./game { Game }
 import ./hud
-import ./keyboard { Input }
+import ./keyboard { Input, game_keys }
 import ./rival { Rival }
 import ./scene
 import ./strip
@@ -14,7 +14,7 @@ const frame_time = 25ms
 
 // This runs again after every key or timer, so the state only changes inside a handler.
 pub fn show(edit game: Game, palette: ColorSupport, take_inputs: fn() -> List<Input>) {
-  if ui.every("frame", frame_time) or " rg1234".chars.any(key => ui.is_pressed(:char(key))) {
+  if ui.every("frame", frame_time) or game_keys.chars.any(key => ui.is_pressed(:char(key))) {
     for input in take_inputs() { play(edit game, input) }
   }
 
