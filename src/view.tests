@@ -487,6 +487,36 @@ test "the card only says that I won the regatta if I beat all four rivals" {
   }
 }
 
+const no_title_words = "No title this time. Press 1 to race all four rounds"
+
+test "after three wins, the final's start card says that there's no title if I get there by 4" {
+  set_time_limit(120s)
+  var player = Player {}
+  for key in ["g", "r", "r"] {
+    expect not player.press(key).contains("No title")
+    expect player.race(t => sprint(t)).contains("Finished in 52.19 s")
+  }
+
+  three_wins = copy player.game
+  expect says(player.press("4"), ["Regatta: the final", no_title_words])
+  player.expect_card_above_boat()
+  heat = player.press("1")
+  expect is_fresh_start(heat, "heat") and not heat.contains("No title")
+
+  player.game = three_wins
+  final = player.press("r")
+  expect is_fresh_start(final, "final") and not final.contains("No title")
+  expect player.race(t => sprint(t)).contains("CHAMPIONS")
+}
+
+test "a regatta that I began with 2 still has no title after a loss, and after a win" {
+  var player = Player {}
+  expect player.press("2").contains(no_title_words)
+  expect says(player.press(" rr"), ["the quarter-final", no_title_words, "used your second chance"])
+  _ = player.race(t => sprint(t))
+  expect says(player.press("r"), ["the semi-final", no_title_words, "used your second chance"])
+}
+
 test "no digit changes a race that's on, whoever it's against" {
   start = each("", "g", "4", "2 rr")
   var players = [Player {}, Player {}]
