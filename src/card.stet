@@ -5,7 +5,7 @@ import ./boat { meter }
 import ./game { Game }
 import ./hud { hundredths, opponent_name, seconds }
 import ./picture { Ink }
-import ./regatta { Regatta, Standing, outcome_of }
+import ./regatta { Regatta, Standing, after_winning_on, outcome_of }
 import ./rival { Rival }
 import ./splits { Split, split_length }
 
@@ -14,6 +14,8 @@ pub data Card { title: Text, lines: List<Text>, times: List<Text> = [], prompt: 
 
 // A card has this many blank columns on each side.
 const margin = 2
+
+const no_title = "No title this time. Press 1 to race all four rounds"
 
 pub fn of(game: Game) -> Card? {
   match game.stage() {
@@ -55,6 +57,9 @@ fn verdict(time: Duration, ghost_time: Duration?) -> Text {
 }
 
 fn regatta_start(regatta: Regatta) -> Card {
+  // It warns the player exactly when even winning every race wouldn't make them champion.
+  claim result.lines.has(no_title) == (after_winning_on(regatta) is not :champion)
+
   chance = if regatta.has_second_chance { "You still have" } else { "You've used" }
   Card {
     title: "Regatta: the {regatta.rival.round}",

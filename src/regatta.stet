@@ -59,3 +59,11 @@ pub fn Regatta.after(self, outcome: Outcome) -> Standing {
     :dead_heat => :still_in(Regatta { ..self, results })
   }
 }
+
+// How the regatta ends if the player wins every race from here on.
+pub spec fn after_winning_on(regatta: Regatta) -> Standing {
+  decreases 4 - Int(regatta.rival)
+
+  standing = regatta.after(:won)
+  if standing is :still_in(next) { after_winning_on(next) } else { standing }
+}
