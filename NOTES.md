@@ -1,7 +1,7 @@
 # Notes
 
 ## Open questions
-- Should winning the final win the regatta, if I began it with 2, 3 or 4? The ticket for those keys says that I race on as usual, but rule 8 takes all four rivals, and the ticket doesn't name it. So rule 8 stands: that win has its confetti, but the card says that I won the final, and not that I won the regatta or am champion.
+None.
 
 ## Rules that must always hold
 1. The boat only gains speed from blades that I can see pulling in the water.
@@ -17,6 +17,7 @@
 11. A rival races just the same race, however I got to its round.
 12. A digit never changes a race that's on.
 13. No stray key can stop me from drumming or quitting.
+14. A regatta's start card says "No title" exactly when winning every race from there wouldn't make me champion.
 
 ## Other rules
 - A hand is steady if every tap is within 30 ms of when it was due, early or late, in any pattern. On a rise from 75 to 120, by one a second, it finishes in under 60 s. From five seconds in, the crew is at least 80% together and no blades clash.
@@ -41,9 +42,10 @@
 - The status line gives the gap to the rival, by name, until it has finished. I then race on to the line. If I finish or give up first, the other boat stops where it is.
 - During a race, g does nothing. At a regatta's start line, r does nothing. Giving up is a loss, and its card has no table and no margin.
 - At any start line and on any finish card, 1, 2, 3 and 4 begin a new regatta at the start line of the heat, the quarter-final, the semi-final and the final. It takes the place of any that I was in, so my second chance is unused, and my earlier wins no longer count. During a race they do nothing, and they aren't beats. The other digits never do anything.
+- Winning the final after beginning with 2, 3 or 4 doesn't win the regatta. That win has its confetti, but the card says that I won the final, and not that I won the regatta or am champion.
 - On the card that says I've won the regatta or the final, or that I'm out, g begins a new regatta at the heat, and r goes back to the ghost.
 - The start cards that offer g for a regatta also say that 1 to 4 pick a round.
-- A regatta's start card names the round and the rival, and says whether I've used my second chance. Its finish card says who won, by how much, and what comes next.
+- A regatta's start card names the round and the rival, and says whether I've used my second chance. If I began with 2, 3 or 4, it adds "No title this time. Press 1 to race all four rounds". Its finish card says who won, by how much, and what comes next.
 - The strip marks my boat with Y, and the other with G or R. If they'd share a cell, they're shown side by side, with the leader in front, or mine if we're level. A boat that has finished stays in front of one that finishes later, whatever the margin, and a dead heat is level. Giving up leaves the markers where they were, so mine may be in front.
 - The finish card's table has the time when each boat first got to 50, 100, 150 and 200 m, and how far I was ahead or behind. If I finish first, the other boat's times are those that it would have gone on to make. "Together" is my crew's average over the time that those 50 m took.
 - At 80 by 24, everything fits, and no card hides my boat. A smaller terminal loses the strip and the table before the result, and the ghost's lane and then the stern are cut off. A large one gets larger pixels.

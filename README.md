@@ -29,7 +29,7 @@ The strip above the river shows the whole course, with `Y` for you, and `G` for 
 
 A rival has a crew just like yours. Win, and you go on to the next round. After your first loss you race that round again, and a second puts you out. Giving up is a loss, and a dead heat is raced again at no cost. Every race that you finish counts for your ghost.
 
-To go straight to a round, press its number at any start line or on any finish card. That begins a new regatta, with your second chance unused. You can win the final from there, but you only win the regatta by beating all four rivals, so for that begin with g or 1.
+To go straight to a round, press its number at any start line or on any finish card. That begins a new regatta, with your second chance unused. You can win the final from there, but you only win the regatta by beating all four rivals, so for that begin with g or 1. If you begin with 2, 3 or 4, each start card says that there's no title this time.
 
 ## Limits
 - A terminal can't tell a held key from taps, so a key that repeats at a playable tempo counts as drumming.
@@ -48,6 +48,7 @@ The proofs are about the game's rules, which move a race on in ticks of 10 ms. W
 - **A regatta's results are real.** A faster finish is a win, and a slower one or giving up is a loss. Short of quitting, finishing and giving up are the only ways out of a regatta race.
 - **Four wins in order take the title, and a second loss puts you out.** No other results do either. That the game keeps your wins and losses from one race to the next, and goes by them, is only tested.
 - **Picking a round starts afresh.** It puts you at that round's start line, with no results and your second chance unused. While a race is on, it changes nothing.
+- **You're told if there's no title.** A regatta's start card has the line "No title this time" exactly when winning every race from there wouldn't make you champion. Showing that card is only tested.
 - **The times are real.** A finished race has the time when the boat got to each of 50, 100, 150 and 200 m, and the last is the race's time. The average "Together" is only tested.
 - **The strip has the leader in front.** The two markers never share a cell. Once a boat has finished, the winner's is on the finish line. If you're level, or it's a dead heat, yours is in front. How far along a racing boat is shown is only tested.
 

@@ -61,11 +61,9 @@ fn regatta_start(regatta: Regatta) -> Card {
   claim result.lines.has(no_title) == (after_winning_on(regatta) is not :champion)
 
   chance = if regatta.has_second_chance { "You still have" } else { "You've used" }
-  Card {
-    title: "Regatta: the {regatta.rival.round}",
-    lines: ["You race the {regatta.rival.title}", "{chance} your second chance"],
-    prompt: "Tap space to start",
-  }
+  var lines: List<Text> = ["You race the {regatta.rival.title}", "{chance} your second chance"]
+  if not regatta.is_for_the_title() { lines.push(no_title) }
+  Card { title: "Regatta: the {regatta.rival.round}", lines, prompt: "Tap space to start" }
 }
 
 fn regatta_finish(game: Game, regatta: Regatta, standing: Standing) -> Card {

@@ -33,6 +33,8 @@ pub type Standing = still_in(Regatta) | champion | won_without_title | out
 
 pub fn Regatta.new(first_rival: Rival) -> Regatta { Regatta { first_rival, rival: first_rival } }
 
+pub fn Regatta.is_for_the_title(self) -> Bool { @first_rival == :mill_ducks }
+
 // Where the player stands, once the race against this round's rival has had that outcome.
 pub fn Regatta.after(self, outcome: Outcome) -> Standing {
   spec all_results = @results + [Result { rival: @rival, outcome }]
@@ -52,7 +54,7 @@ pub fn Regatta.after(self, outcome: Outcome) -> Standing {
   match outcome {
     :won if Rival.all.get(Int(@rival) + 1) is some(rival) =>
       :still_in(Regatta { ..self, rival, results })
-    :won if @first_rival == :mill_ducks => :champion
+    :won if @is_for_the_title() => :champion
     :won => :won_without_title
     :lost if @has_second_chance => :still_in(Regatta { ..self, has_second_chance: false, results })
     :lost => :out

@@ -469,7 +469,9 @@ test "the card only says that I won the regatta if I beat all four rivals" {
   digit = each(1..=4)
   var player = Player {}
   for round in digit..=4 {
-    _ = player.press(if round == digit { "{digit}" } else { "r" })
+    start = player.press(if round == digit { "{digit}" } else { "r" })
+    expect start.contains("No title") == (digit > 1)
+    player.expect_card_above_boat()
     expect player.race(t => sprint(t)).contains("You beat the")
   }
 
