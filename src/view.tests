@@ -198,6 +198,27 @@ test "after a dead heat with the ghost, my marker is in front" {
   expect tie.contains("A dead heat") and track(tie).ends_with("GY")
 }
 
+test "after a narrow win, the status line says that the ghost is just behind" {
+  var player = Player {}
+  expect player.race_at(759_880us).contains("Finished in 74.51 s")
+  _ = player.press("r")
+  expect says(player.race_at(760ms), ["You beat the ghost by 0.01 s", "Ghost just behind"])
+}
+
+test "after a narrow win, the status line says that the rival is just behind" {
+  var player = Player {}
+  _ = player.press("1")
+  won = player.race_at(749_900us)
+  expect says(won, ["You beat the Mill Ducks by 0.01 s", "Mill Ducks just behind"])
+}
+
+test "the status line says level at the start, and that the rival has finished after a dead heat" {
+  var player = Player {}
+  expect player.press("1").contains("Level with the Mill Ducks")
+  tie = player.race_at(750ms)
+  expect says(tie, ["Finished in 73.49 s", "A dead heat", "Mill Ducks have finished"])
+}
+
 test "the strip tells a dead heat with the Herons from a narrow loss" {
   set_time_limit(120s)
   var player = Player {}
