@@ -36,6 +36,12 @@ pub fn status(game: Game) -> List<Run> {
 }
 
 fn opponent_gap(game: Game) -> Run {
+  // Once I've crossed the line, it agrees with the result, however narrow that was.
+  claim if game.outcome() is some(:won) { result.text.ends_with(" behind") }
+  claim if game.outcome() is some(:lost) and not game.has_given_up {
+    result.text.ends_with(" finished")
+  }
+
   other = game.opponent else return run("  No ghost yet", dim)
   name = opponent_name(game)
   if other.replay.is_finished() {

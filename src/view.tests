@@ -248,6 +248,11 @@ fn expect_one_result(ghost_gap: Duration, my_gap: Duration, columns: Int = 80) -
     }
   }
 
+  // A narrower terminal would cut off the end of the status line.
+  whole = player.screen()
+  last_words = if whole.contains("You beat the ghost by") { "behind" } else { "Ghost has finished" }
+  expect whole.lines()[0].trim().ends_with(last_words)
+
   player.session.resize((columns, 24))
   screen = player.screen()
   if screen.contains("The ghost won by") {
