@@ -18,6 +18,7 @@ None.
 12. A digit never changes a race that's on.
 13. No stray key can stop me from drumming or quitting.
 14. A regatta's start card says "No title" exactly when winning every race from there wouldn't make me champion.
+15. Once I've finished a race that has a winner, the status line never calls it level or favors the loser.
 
 ## Other rules
 - A hand is steady if every tap is within 30 ms of when it was due, early or late, in any pattern. On a rise from 75 to 120, by one a second, it finishes in under 60 s. From five seconds in, the crew is at least 80% together and no blades clash.
@@ -40,6 +41,7 @@ None.
 - A rival's first beat falls with mine. After a beat at t seconds, its next comes 60 / tempo seconds later, rounded down to a microsecond. The Mill Ducks' tempo is 80. The Firecrackers' is 80 + 2t before 20 s, then 150 before 25 s, then 90. The Herons' is 75 + t, up to 120. The Golden Dragons' is 80 + 1.2t, up to 125.
 - A rival is a solid boat in its own colors, in the ghost's lane. Its clashes are shown, but only my paddlers get early and late marks.
 - The status line gives the gap to the rival, by name, until it has finished. I then race on to the line. If I finish or give up first, the other boat stops where it is.
+- A gap that would show as 0.0 m is called level. But once I've won, the status line says "Ghost just behind", or the same of the rival by name.
 - During a race, g does nothing. At a regatta's start line, r does nothing. Giving up is a loss, and its card has no table and no margin.
 - At any start line and on any finish card, 1, 2, 3 and 4 begin a new regatta at the start line of the heat, the quarter-final, the semi-final and the final. It takes the place of any that I was in, so my second chance is unused, and my earlier wins no longer count. During a race they do nothing, and they aren't beats. The other digits never do anything.
 - Winning the final after beginning with 2, 3 or 4 doesn't win the regatta. That win has its confetti, but the card says that I won the final, and not that I won the regatta or am champion.

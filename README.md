@@ -39,7 +39,7 @@ To go straight to a round, press its number at any start line or on any finish c
 - A beat that's slower than 45 a minute may not bring a scattered crew back.
 
 ## What's proved
-The proofs are about the game's rules, which move a race on in ticks of 10 ms. What each key does, when it arrived, and all that's drawn or written on the screen are only tested. So is telling when a race is on, which is from your first beat until you finish or give up.
+The proofs are about the game's rules, which move a race on in ticks of 10 ms. What each key does, when it arrived, and all that's drawn or written on the screen are only tested, except for the words that are named below. So is telling when a race is on, which is from your first beat until you finish or give up.
 
 - **Speed comes from the blades.** The boat gains no more speed than its pulling blades could give it, and a lifted or clashing blade never helps. It never drifts backward, and a tap by itself moves neither the boat nor a paddle. That clashes and raggedness slow the boat is only tested.
 - **The marks are true.** A stroke is late or early exactly when its blade enters the water more than 60 ms from the nearest beat that you played. While a beat that's still to come could change that, the paddler is judged on the stroke before, if that one is certain.
@@ -51,6 +51,7 @@ The proofs are about the game's rules, which move a race on in ticks of 10 ms. W
 - **You're told if there's no title.** A regatta's start card has the line "No title this time" exactly when winning every race from there wouldn't make you champion. Showing that card is only tested.
 - **The times are real.** A finished race has the time when the boat got to each of 50, 100, 150 and 200 m, and the last is the race's time. The average "Together" is only tested.
 - **The strip has the leader in front.** The two markers never share a cell. Once a boat has finished, the winner's is on the finish line. If you're level, or it's a dead heat, yours is in front. How far along a racing boat is shown is only tested.
+- **The status line agrees with the result.** Once you've crossed the line, it says that the other boat is behind if you won, however narrowly, and that it has finished if you lost. The name and the gap that it gives are only tested.
 
 A rush *alarms* the crew, and alarm makes paddlers *flustered*, so that they hesitate. The crew goes by the tempo that it *hears*, which smooths over an uneven hand.
 

@@ -5,6 +5,7 @@ import ./boat_art
 import ./coach { Call }
 import ./crew { alarming_rush }
 import ./game { Game }
+import ./ghost { finishes_with }
 import ./picture { Ink }
 import ./race { course_length }
 import ./timing { Timing }
@@ -44,6 +45,10 @@ fn opponent_gap(game: Game) -> Run {
 
   other = game.opponent else return run("  No ghost yet", dim)
   name = opponent_name(game)
+
+  // The outcome goes by the other boat's whole race, and its replay finishes at that same time.
+  proof finishes_with(other.replay, other.original)
+
   if other.replay.is_finished() {
     verb = if game.regatta is none { "has" } else { "have" }
     return run("  {name} {verb} finished", Style { color: :red })
@@ -51,7 +56,9 @@ fn opponent_gap(game: Game) -> Run {
 
   lead = game.race.boat.distance - other.replay.boat.distance
   gap = (F64(lead.abs()) / F64(meter)).to_fixed(1)
-  if gap == "0.0" {
+  if gap == "0.0" and game.outcome() is some(:won) {
+    run("  {name} just behind", Style { color: :green })
+  } else if gap == "0.0" {
     run("  Level with the {game.regatta?.rival.title else "ghost"}")
   } else if lead > 0 {
     run("  {name} {gap} m behind", Style { color: :green })

@@ -207,9 +207,9 @@ test "after a narrow win, the status line says that the ghost is just behind" {
 
 test "after a narrow win, the status line says that the rival is just behind" {
   var player = Player {}
-  _ = player.press("1")
-  won = player.race_at(749_900us)
-  expect says(won, ["You beat the Mill Ducks by 0.01 s", "Mill Ducks just behind"])
+  _ = player.press("2")
+  won = player.race_at(676_100us)
+  expect says(won, ["You beat the Firecrackers by 0.01 s", "Firecrackers just behind"])
 }
 
 test "the status line says level at the start, and that the rival has finished after a dead heat" {
