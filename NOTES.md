@@ -1,7 +1,7 @@
 # Notes
 
 ## Open questions
-None.
+- Should a gentle rise stop short of 1.5 a second, or the crew forgive more? I'm promised that taps up to 30 ms off keep the crew on every gentle rise, but a few hands don't. On 80 + 1.5t up to 130, play every tap 30 ms early, but for the 36th to the 43rd, which are off by -5, +30, +25, -30, -20, -5, +10 and +30 ms. The crew falls to 56% together, blades clash, and it takes 53.49 s against 52.19. The same beats have to make the same race as before, so it stays, and README.md gives it as an exception to rule 3.
 
 ## Rules that must always hold
 1. The boat only gains speed from blades that I can see pulling in the water.
@@ -22,6 +22,7 @@ None.
 
 ## Other rules
 - A hand is steady if every tap is within 30 ms of when it was due, early or late, in any pattern. On a rise from 75 to 120, by one a second, it finishes in under 60 s. From five seconds in, the crew is at least 80% together and no blades clash.
+- Rule 3's gentle rise is the one that README.md gives under Limits.
 - A mark is for a stroke that's more than 60 ms from the nearest beat played, however uneven the hand. So true marks may come and go under a steady one.
 - Easier drumming is any tempo from 45 beats a minute up to what the crew is ready for, which is never less than 80. A slower beat needn't bring the crew back. An even beat at 45 to 55 clears the marks within seven seconds, after a pause of any length.
 - A crew is ragged while it stays under 70% together, and that has to lose to a crew that's together at 80. A crew keeps what it gained while it was together.

@@ -266,15 +266,18 @@ test "as the tempo climbs too fast, late marks begin at the bow and spread to th
   expect times[1] + 1s < times[11] and times[11] + 1s < times[19]
 }
 
-// The README's advice: begin at 75, and add one a second up to 120. The taps miss by `offs_ms`,
-// over and over, and one that's off doesn't move the ones after it. Calls `watch` after every tick
-// from five seconds in.
-fn rise(offs_ms: [Int], watch: fn(Race)) -> Race {
+// A tempo that adds `tenths` of a beat a minute in each second. The default is the README's advice.
+data Rise { from: Int = 75, tenths: Int = 10, top: Int = 120 }
+
+// The taps miss by `offs_ms`, over and over, and one that's off doesn't move the ones after it.
+// Calls `watch` after every tick from five seconds in.
+fn Rise.race(self, offs_ms: [Int], watch: fn(Race)) -> Race {
   var race = Race.new(), due = 0s, count = 0
   while not race.is_finished() {
     race.beat()
     count += 1
-    due += 1us * (1m.micros() * 1s.micros() / min(75s + due, 120s).micros())
+    tempo_millionths = min(1s * @from + due * @tenths / 10, 1s * @top).micros()
+    due += 1us * (1m.micros() * 1s.micros() / tempo_millionths)
 
     // The race's clock starts at the first tap, even if that was off.
     tap = due + 1ms * (offs_ms[count % offs_ms.size] - offs_ms[0])
@@ -289,13 +292,21 @@ fn rise(offs_ms: [Int], watch: fn(Race)) -> Race {
   race
 }
 
-fn expect_crew_to_follow_rise(offs_ms: [Int]) {
-  race = rise(offs_ms, seen => {
+fn rise(offs_ms: [Int], watch: fn(Race)) -> Race { Rise {}.race(offs_ms, watch) }
+
+// Returns the race's time.
+fn Rise.expect_crew_to_follow(self, offs_ms: [Int]) -> Duration {
+  race = @race(offs_ms, seen => {
     expect seen.crew.togetherness() >= 80
     expect not blades_of(seen.crew).any(each => each.is_clashing)
   })
 
-  expect race.now < 60s
+  expect race.now < @race([0], _ => {}).now + 500ms
+  race.now
+}
+
+fn expect_crew_to_follow_rise(offs_ms: [Int]) {
+  expect Rise {}.expect_crew_to_follow(offs_ms) < 60s
 }
 
 test "with even taps, the rise and a steady 60 or 80 keep their times" {
@@ -334,6 +345,50 @@ test "a steady hand with no pattern is never taken for a rush on the rise" (seed
   var rng = random.new(seed)
   hand = List.filled_by(120, _ => 30 * rng.between(-1, 1))
   expect rise(hand, seen => { expect seen.crew.rush(seen.cue()) == 0 }).now < 60s
+}
+
+const steepest_gentle_rise = Rise { from: 80, tenths: 15, top: 130 }
+const swinging_hand = [-30, 30, -30, 30, 30, 30]
+
+type GentleStart = Int where 75 <= it <= 80
+type GentleTenths = Int where 0 <= it <= 15
+type GentleTop = Int where 80 <= it <= 130
+
+test "a steady hand keeps the crew on a gentle rise, and costs under half a second" (
+  from: GentleStart,
+  tenths: GentleTenths,
+  top: GentleTop,
+  hand: SteadyHand,
+) {
+  set_time_limit(120s)
+  _ = Rise { from, tenths, top }.expect_crew_to_follow(hand)
+}
+
+test "the crew follows the steepest gentle rises with every pattern of six taps that are 30 ms off" {
+  set_time_limit(120s)
+  late_bits = each(0..1 << 6)
+  hand = List.filled_by(6, n => (late_bits >> n) % 2 * 60 - 30)
+  _ = Rise { ..steepest_gentle_rise, from: each(75, 80) }.expect_crew_to_follow(hand)
+}
+
+test "a rise to 140 is too much for a hand that the crew follows up to 130" {
+  expect (steepest_gentle_rise.expect_crew_to_follow(swinging_hand) - 52190ms).abs() < 500ms
+
+  too_high = Rise { from: 75, tenths: 15, top: 140 }
+  expect too_high.race([0], _ => {}).now == 52670ms
+  expect too_high.race(swinging_hand, _ => {}).now == 58280ms
+}
+
+// This is the exception that README.md gives, and an open question in NOTES.md.
+test "a rare steady hand does shake the crew on the steepest gentle rise" {
+  hand = List.filled(35, -30) + [-5, 30, 25, -30, -20, -5, 10, 30] + List.filled(100, -30)
+  var least_together = 100, has_clashed = false
+  race = steepest_gentle_rise.race(hand, seen => {
+    least_together = min(least_together, seen.crew.togetherness())
+    has_clashed = has_clashed or blades_of(seen.crew).any(each => each.is_clashing)
+  })
+
+  expect race.now == 53490ms and least_together == 56 and has_clashed
 }
 
 test "going straight from 80 to 120 makes strokes late, blades clash and the boat slow" {

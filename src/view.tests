@@ -421,6 +421,13 @@ test "when the Golden Dragons put me out, 4 gives me another go at them" {
   expect says(player.press("g"), ["Time to beat: 57.92 s", "1 to 4 to pick a round"])
 }
 
+test "the sprint beats the Golden Dragons, even with taps that are 30 ms off" {
+  var player = Player {}
+  _ = player.press("4")
+  won = player.race_with(t => sprint(t), [-30ms, 30ms, -30ms, 30ms, 30ms, 30ms], (_, _) => {})
+  expect won.contains("You beat the Golden Dragons") and are_near(column(won, 0)[3..], [52.19], 0.5)
+}
+
 test "digits that I press ten seconds in leave a dead heat with the Herons as it was" {
   var player = Player {}, theirs = Rival.herons.run()
   _ = player.press("3")
