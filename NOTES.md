@@ -2,6 +2,7 @@
 
 ## Open questions
 - Should a gentle rise stop short of 1.5 a second, or the crew forgive more? I'm promised that taps up to 30 ms off keep the crew on every gentle rise, but a few hands don't. On 80 + 1.5t up to 130, play every tap 30 ms early, but for the 36th to the 43rd, which are off by -5, +30, +25, -30, -20, -5, +10 and +30 ms. The crew falls to 56% together, blades clash, and it takes 53.49 s against 52.19. The same beats have to make the same race as before, so it stays, and README.md gives it as an exception to rule 3.
+- Should the promise that two seconds of mashing lose begin at a beat of 60, and not 45? At 45, eleven taps 201 ms apart from the start line gain 0.04 s. Ten taps 223 ms apart gain 1.46 s, if the next is back on the old beat. Gains of that second kind turn up as far as 57, and none from 60 to 90. These race as before too, and README.md gives them as exceptions to rule 2.
 
 ## Rules that must always hold
 1. The boat only gains speed from blades that I can see pulling in the water.
@@ -26,7 +27,7 @@
 - A mark is for a stroke that's more than 60 ms from the nearest beat played, however uneven the hand. So true marks may come and go under a steady one.
 - Easier drumming is any tempo from 45 beats a minute up to what the crew is ready for, which is never less than 80. A slower beat needn't bring the crew back. An even beat at 45 to 55 clears the marks within seven seconds, after a pause of any length.
 - A crew is ragged while it stays under 70% together, and that has to lose to a crew that's together at 80. A crew keeps what it gained while it was together.
-- A race of mashing or holding loses to a steady 60, and a stretch of it loses to carrying on in time. The last two seconds needn't matter.
+- A race of mashing or holding loses to a steady 60, and a stretch of it loses to carrying on in time, within the limits that README.md gives. A burst of under two seconds needn't lose, and the last two seconds needn't matter.
 - The first race has no ghost.
 - A stroke is timed by its catch, when the blade enters the water. One that's so late that the next beat is nearer is early for that beat, and one that's exactly midway is late.
 - A mark changes only once no later beat could overturn it. Until then it shows the stroke before. Marks go away when the drum has stopped.

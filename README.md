@@ -34,6 +34,8 @@ To go straight to a round, press its number at any start line or on any finish c
 ## Limits
 - A gentle rise starts at 75 to 80, adds up to 1.5 a second, and goes no higher than 130. On such a rise, taps that are up to 30 ms off cost under half a second. From five seconds in, the crew stays 80% together with no clash. A steeper or higher rise may lose the crew.
   - There are rare exceptions, for a hand that drifts late over a few taps and then snaps back early. The worst that's known, at 1.5 a second, costs 1.3 s, with a clash. None is known at one a second.
+- Mashing or holding, with gaps of 240 ms or less, loses to an even beat of 45 to 90 once it lasts two seconds. That's so anywhere from the start line until the last two seconds. A shorter burst gains under half a second on an even beat of 60 to 90.
+  - There are exceptions on beats that are slower than 60. At 45 or 46, two seconds of mashing from the start line can gain about a tenth of a second. And under 60, a mash with an odd gap before or after it can gain up to about two seconds, as when you go back to where your old beat would have been.
 - A terminal can't tell a held key from taps, so a key that repeats at a playable tempo counts as drumming.
 - Nor can it tell a stray key from the start of a paste that never ends. So if a slow line cuts a paste up, and one piece is just a space or another of the game's keys, that may count as a key, and so may the rest.
 - A very large terminal can delay a tap while a frame is worked out: by about 13 ms at 500 by 140, and 40 ms at 1000 by 280.
@@ -69,7 +71,7 @@ The proofs say nothing of a call that panics. Arithmetic, indexes and that time 
 
 ## What's only tested
 - A crew that's together at 80 a minute is faster than one that stays under 70% together, at any pace up to 150. It's tried with generated rhythms, and generated spreads of the blades.
-- Mashing or holding the key loses. Scripted drummers race the whole course to check this. They mash and hold from the start line and after coaxing the crew to a sprint, tap several times on a beat, hold the key for a moment on each beat, and limp.
+- Mashing or holding the key loses, within the limits above, which are tried with generated bursts all along the course. Scripted drummers also race the whole course. They mash and hold from the start line and after coaxing the crew to a sprint, tap several times on a beat, hold the key for a moment on each beat, and limp.
 - A gentle rise carries the crew along. From 75 to 120, with taps that are up to 30 ms off, the race takes under a minute, and after five seconds the crew stays 80% together with no clash. It's tried with generated hands, and with every pattern of up to five taps that are each 30 ms early or late. The limits of a gentle rise, above, are tried with generated rises and hands, and at 1.5 a second to 130 with every such pattern of six taps.
 - A rush sends late strokes from the bow to the stern, and then blades clash and the boat slows.
 - About five seconds of steady drumming, at any tempo from 45 to the end of the green, brings a scattered crew back. The clashes stop within four seconds, the marks clear within seven, and the boat has nine tenths of its speed within ten. It's tried with an exactly even beat, after generated spells of drumming and on waves that are set up by hand. With taps that are up to 30 ms off at any of those tempos, or gaps that are off by up to 40 ms at 45 to 80, the crew is together and clear of clashes within five seconds, though marks still come and go.

@@ -94,6 +94,93 @@ test "mashing the last few meters gains no more than a tick or two" {
   expect drum_on(race, :mashing(gap, gap)).now >= drum_on(race, :pushing(4)).now - 2 * tick
 }
 
+// The time of a race with a tap every `beat`, except for these gaps after the first `before` beats.
+fn time_with(beat: Duration, before: Int = 0, gaps: [Duration] = []) -> Duration {
+  var race = Race.new()
+  for gap in List.filled(before, beat) + gaps {
+    race.beat()
+    race.run_until(race.now + gap)
+  }
+
+  drum_on(race, :repeating([beat])).now
+}
+
+type BurstGap = Int where 1 <= it <= 240
+type Burst = List<BurstGap> where 1 <= it.size <= 12
+
+// These gaps, over and over, until they've lasted `length`.
+fn mash_for(length: Duration, burst: Burst) -> List<Duration> {
+  var gaps = List<Duration>(), total = 0s
+  while total < length {
+    gap = 1ms * burst[gaps.size % burst.size]
+    gaps.push(gap)
+    total += gap
+  }
+
+  gaps
+}
+
+type EvenTempo = Int where 45 <= it <= 90
+type BriskTempo = Int where 60 <= it <= 90
+type LongMash = Int where 2000 <= it <= 6000
+type ShortMash = Int where 1 <= it < 2000
+type OddGap = Int where 1 <= it <= 666
+
+test "two seconds of mashing lose to an even beat, anywhere before the last two seconds" (
+  tempo: EvenTempo,
+  place: u8,
+  length_ms: LongMash,
+  burst: Burst,
+) {
+  set_time_limit(120s)
+  (beat, gaps) = (1m / tempo, mash_for(1ms * length_ms, burst))
+  even = time_with(beat)
+  before = place % ((even - 2s - 1ms * length_ms - 240ms) / beat + 1)
+
+  // The exception is pinned below.
+  most_gain = if tempo <= 46 and before == 0 { 200ms } else { 0s }
+  expect even - time_with(beat, before, gaps) < most_gain
+}
+
+test "on a beat of 60 to 90 they lose, even with an odd gap before and after" (
+  tempo: BriskTempo,
+  place: u8,
+  burst: Burst,
+  odd_gaps: [OddGap; 2],
+) {
+  set_time_limit(120s)
+  beat = 1m / tempo
+  gaps = [1ms * odd_gaps[0]] + mash_for(2s, burst) + [1ms * odd_gaps[1]]
+  expect time_with(beat, place % 90, gaps) > time_with(beat)
+}
+
+test "a shorter burst gains under half a second on a beat of 60 to 90" (
+  tempo: BriskTempo,
+  place: u8,
+  length_ms: ShortMash,
+  burst: Burst,
+) {
+  set_time_limit(120s)
+  beat = 1m / tempo
+  expect time_with(beat) - time_with(beat, place % 100, mash_for(1ms * length_ms, burst)) < 500ms
+}
+
+test "a short burst at the start line may gain time, but one of two seconds loses it" {
+  expect time_with(677ms) == 66820ms and time_with(1333ms) == 130090ms
+  expect time_with(677ms, 0, List.filled(2, 60ms)) == 66740ms
+  expect time_with(1333ms, 0, List.filled(4, 220ms)) == 129350ms
+  expect (time_with(677ms, 0, List.filled(34, 60ms)) - 68800ms).abs() <= 100ms
+  expect (time_with(1333ms, 0, List.filled(10, 220ms)) - 130400ms).abs() <= 100ms
+}
+
+// These are the exceptions that README.md gives, and an open question in NOTES.md.
+test "on the slowest beats, two seconds of mashing can still gain time" {
+  beat = 1m / 45
+  burst = List.filled(9, 223ms)
+  expect time_with(beat) - time_with(beat, 0, List.filled(10, 201ms)) == 40ms
+  expect time_with(beat) - time_with(beat, 0, burst + [2 * beat - 9 * 223ms]) == 1460ms
+}
+
 type EasyTempo = Int where 45 <= it <= 80
 type Stutters = Int where 2 <= it <= 4
 type StutterGap = Int where 1 <= it <= 200
