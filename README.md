@@ -37,13 +37,13 @@ To go straight to a round, press its number at any start line or on any finish c
 - Mashing or holding, with gaps of 240 ms or less, loses to an even beat of 45 to 90 once it lasts two seconds. That's so anywhere from the start line until the last two seconds. A shorter burst gains under half a second on an even beat of 60 to 90.
   - There are exceptions on beats that are slower than 60. At 45 or 46, two seconds of mashing from the start line can gain about a tenth of a second. And under 60, a mash with an odd gap before or after it can gain up to about two seconds, as when you go back to where your old beat would have been.
 - A terminal can't tell a held key from taps, so a key that repeats at a playable tempo counts as drumming.
-- Nor can it tell a stray key from the start of a paste that never ends. So if a slow line cuts a paste up, and one piece is just a space or another of the game's keys, that may count as a key, and so may the rest.
+- A paste whose end never comes mustn't silence the drum, so one of the game's keys ends it. If a slow line cuts a paste up, and a piece has nothing but those keys in it, that piece and the rest may count as typing.
 - A very large terminal can delay a tap while a frame is worked out: by about 13 ms at 500 by 140, and 40 ms at 1000 by 280.
 - A terminal under 24 rows or 60 columns has no strip, and the finish card loses its table if that won't fit above your boat.
 - A beat that's slower than 45 a minute may not bring a scattered crew back.
 
 ## What's proved
-The proofs are about the game's rules, which move a race on in ticks of 10 ms. What each key does, when it arrived, and all that's drawn or written on the screen are only tested, except for the words that are named below. So is telling when a race is on, which is from your first beat until you finish or give up.
+The proofs are about the game's rules, which move a race on in ticks of 10 ms. Apart from the words that are named below, all that's drawn or written on the screen is only tested. So is what each key does, and when it arrived. And so is telling when a race is on, which is from your first beat until you finish or give up.
 
 - **Speed comes from the blades.** The boat gains no more speed than its pulling blades could give it, and a lifted or clashing blade never helps. It never drifts backward, and a tap by itself moves neither the boat nor a paddle. That clashes and raggedness slow the boat is only tested.
 - **The marks are true.** A stroke is late or early exactly when its blade enters the water more than 60 ms from the nearest beat that you played. While a beat that's still to come could change that, the paddler is judged on the stroke before, if that one is certain.
