@@ -173,7 +173,7 @@ test "a short burst at the start line may gain time, but one of two seconds lose
   expect (time_with(1333ms, 0, List.filled(10, 220ms)) - 130400ms).abs() <= 100ms
 }
 
-// These are the exceptions that README.md gives, and an open question in NOTES.md.
+// These are the exceptions that README.md gives.
 test "on the slowest beats, two seconds of mashing can still gain time" {
   beat = 1m / 45
   burst = List.filled(9, 223ms)
@@ -466,7 +466,7 @@ test "a rise to 140 is too much for a hand that the crew follows up to 130" {
   expect too_high.race(swinging_hand, _ => {}).now == 58280ms
 }
 
-// This is the exception that README.md gives, and an open question in NOTES.md.
+// This is the exception that README.md gives.
 test "a rare steady hand does shake the crew on the steepest gentle rise" {
   hand = List.filled(35, -30) + [-5, 30, 25, -30, -20, -5, 10, 30] + List.filled(100, -30)
   var least_together = 100, has_clashed = false
