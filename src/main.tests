@@ -28,6 +28,13 @@ test "Ctrl-C isn't a success" {
   expect main() == 130
 }
 
+test "q and Ctrl-C count in the order that they were typed, even if they arrive together" {
+  run_as_written()
+  (keys, exit_code) = each((" \x03q", 130), (" q\x03", 0))
+  Stdin.after(1s, keys)
+  expect main() == exit_code
+}
+
 test "the terminal is put back after SIGTERM" {
   run_as_written()  // If the signal were lost, the program would rightly keep running.
   Signals.after(1s, :term)

@@ -568,6 +568,72 @@ test "no digit changes a race that's on, whoever it's against" {
   }
 }
 
+test "the bottom row says what r and g do, all through a regatta" {
+  var player = Player {}
+  for (keys, r_does, g_does) in [
+    ("3", "r give up", "g leave regatta"),
+    (" r", "r go on", "g leave regatta"),
+    ("r r", "r go on", "g regatta"),
+    ("r", "r restart", "g regatta"),
+  ] {
+    expect says(player.press(keys).lines()[23], [r_does, g_does])
+  }
+}
+
+test "the drum shows no tempo before the first beat, or once two beats have been missed" {
+  var player = Player {}
+  expect player.screen().contains("Drum   --/min")
+  for _ in 0..7 { _ = player.press(" ", 750ms) }
+  _ = player.press(" ", 700ms)
+  expect player.press("", 700ms).contains("Drum   80/min")
+  expect says(player.press("", 200ms), ["Drum   --/min", "Give us a beat!"])
+}
+
+test "when I slow down, the call says that the crew is ahead of me, until it has settled" {
+  var player = Player {}
+  for _ in 0..8 { _ = player.press(" ", 750ms) }
+  _ = player.press(" ", 1s)
+  expect says(player.press(" ", 500ms), ["Drum   60/min", "They're ahead of you"])
+  _ = player.press("", 500ms)
+  _ = player.press(" ", 1s)
+  expect player.press(" ", 500ms).contains("Together! A touch faster")
+}
+
+test "the status line has the figures of a race, which doesn't count if I leave it while ahead" {
+  var player = Player {}
+  _ = player.race_at(750ms)
+  _ = player.press("r")
+  for _ in 0..20 { _ = player.press(" ", 700ms) }
+  figures = ["14.00 s", "166 m to go", "10.2 km/h", "Together  94%", "Ghost 2.2 m behind"]
+  expect says(player.screen().lines()[0], figures)
+  expect player.press("r").contains("Time to beat: 73.49 s")
+}
+
+test "a dead heat doesn't give my second chance back, and counts for my ghost" {
+  var player = Player {}
+  _ = player.press("1 rr")
+  tie = player.race_at(750ms)
+  expect says(tie, ["A dead heat with the Mill Ducks", "Press r to race the heat again"])
+  expect player.press("r").contains("You've used your second chance")
+  expect player.press("g").contains("Time to beat: 73.49 s")
+}
+
+test "resizing the terminal doesn't change a race" {
+  var player = Player {}
+  player.session.resize((160, 48))
+  _ = player.press("2")
+  for size in [(40, 12), (80, 24)] {
+    for _ in 0..20 { _ = player.press(" ", 750ms) }
+    player.session.resize(size)
+  }
+
+  lost = player.race_at(750ms)
+  expect lost.contains("The Firecrackers won by 6.72 s")
+  expect column(lost, 0) == ["20.15", "37.93", "55.71", "73.49"]
+  expect column(lost, 1) == ["17.11", "35.11", "50.94", "66.77"]
+  expect column(lost, 4) == ["92", "94", "94", "94"]
+}
+
 type Columns = Int where 0 <= it <= 250
 type Rows = Int where 0 <= it <= 70
 type Digit = Int where 0 <= it <= 9
