@@ -1,5 +1,6 @@
-import ./drum { Drum }
-import ./units { per_minute, tick }
+import ./drummers { Drummable }
+import ./race { Race }
+import ./units { per_minute }
 
 fn at(phase: Phase) -> Blade { Blade { phase, rate: 60 * per_minute } }
 
@@ -10,13 +11,11 @@ test "a blade enters the water at the front, and leaves it at the back" {
   expect not at(cycle - 1).is_in_water() and at(cycle - 1).reach() == full_reach - 1
 }
 
-fn ticks_with_a_clash(interval: Duration) -> Int {
-  var crew = Crew.new(), drum = Drum.new(), clashes = 0
-  for count in 0..1000 {
-    if count % (interval / tick) == 0 { drum.strike(tick * count) }
-    crew.step(drum.cue(tick * count), tick * (count + 1))
-    if blades_of(crew).any(each => each.is_clashing) { clashes += 1 }
-  }
+fn ticks_with_a_clash(gap: Duration) -> Int {
+  var race = Race.new(), clashes = 0
+  race.watch(:even(gap), until: :time(10s), seen => {
+    if blades_of(seen.crew).any(each => each.is_clashing) { clashes += 1 }
+  })
 
   clashes
 }

@@ -1,22 +1,27 @@
 import random
-import ./drummers { Drummer, SteadyHand, drum_on, run }
+import ./drummers {
+  Drummable, Drummer, Rise, SteadyHand, coaxing, gentle_rise, run, run_on, sprint, wobbly_hand,
+}
 import ./ghost { Ghost }
 import ./units { per_minute }
 
+fn rising_by(tenths: Int) -> Drummer { :rising(Rise { from: 80, tenths, top: 130 }) }
+
 test "a fair race takes about a minute, even with an unsteady hand" {
-  race = run(:building(10, 130), each(0ms, 20ms, 40ms))
+  race = run(rising_by(10), wobbly_hand(each(0, 20, 40)))
   expect race.is_finished() and 50s < race.now < 60s
   expect race.crew.togetherness() >= 90
 }
 
 test "coaxing the tempo up beats holding it, and holding it beats rushing" {
-  expect run(:building(20, 130)).now < run(:building(10, 130)).now < run(:steady(80)).now
-  expect run(:steady(80)).now < run(each(Drummer.building(40, 130), :pushing(16))).now
+  (brisk, gentle, steep) = (rising_by(20), rising_by(10), rising_by(40))
+  expect run(brisk).now < run(gentle).now < run(:even(1m / 80)).now
+  expect run(:even(1m / 80)).now < run(each(steep, :pushing(16))).now
 }
 
 test "a crew that's together beats one that's drummed faster and ragged" {
-  together = run(:steady(60))
-  ragged = run(:steady(each(100, 120, 160, 240)))
+  together = run(:even(1m / 60))
+  ragged = run(:even(1m / each(100, 120, 160, 240)))
   expect together.crew.togetherness() >= 90 and ragged.crew.togetherness() < 30
   expect together.now < ragged.now
 }
@@ -27,10 +32,10 @@ test "holding the key, or mashing it, is worse than not drumming at all" {
     :holding(660ms, 40ms),
     :holding(500ms, 100ms),
     :holding(1ms, 1ms),
-    :mashing(60ms, 250ms),
+    :mashing(60ms, 250ms, seed: 1),
   )
   race = run(drummer)
-  expect race.is_finished() and race.now > run(:silent).now > run(:steady(45)).now
+  expect race.is_finished() and race.now > run(:silent).now > run(:even(1m / 45)).now
 }
 
 type MashGap = Int where 20 <= it <= 350
@@ -39,7 +44,7 @@ type Pause = Int where 200 <= it <= 2500
 
 test "any mashing loses to easy drumming" (a: MashGap, b: MashGap, seed: u8) {
   set_time_limit(120s)
-  expect run(:mashing(1ms * min(a, b), 1ms * max(a, b)), seed: seed).now > 100s
+  expect run(:mashing(1ms * min(a, b), 1ms * max(a, b), seed)).now > 100s
 }
 
 test "mashing in bursts loses to easy drumming" (taps: Taps, pause: Pause) {
@@ -47,10 +52,10 @@ test "mashing in bursts loses to easy drumming" (taps: Taps, pause: Pause) {
   expect run(:bursts(taps, 1ms * pause)).now > 100s
 }
 
-expect run(:steady(60)).now < 100s
+expect run(:even(1m / 60)).now < 100s
 
 // A race that has gone as well as it can for the first `meters`.
-fn coaxed(meters: Int) -> Race { drum_on(Race.new(), :pushing(4), meters * meter) }
+fn coaxed(meters: Int) -> Race { run_on(Race.new(), coaxing, :meters(meters)) }
 
 test "a crew that has been coaxed to a sprint is still wrecked by mashing or holding" {
   race = coaxed(each(50, 100, 150, 180))
@@ -59,14 +64,14 @@ test "a crew that has been coaxed to a sprint is still wrecked by mashing or hol
     Drummer.holding(250ms, 33ms),
     :holding(430ms, 40ms),
     :holding(660ms, 100ms),
-    :mashing(60ms, 250ms),
-    :mashing(300ms, 300ms),
+    :mashing(60ms, 250ms, seed: 1),
+    :even(300ms),
     :bursts(3, 430ms),
     :stuttering(race.crew.ready_tempo / per_minute, 2, 10ms),
     :stuttering(race.crew.ready_tempo / per_minute, 2, 120ms),
     :lingering(250ms, 3, 120ms),
   )
-  expect drum_on(race, drummer).now > drum_on(race, :pushing(4)).now + 1s
+  expect run_on(race, drummer).now > run_on(race, coaxing).now + 1s
 }
 
 type Meters = Int where 0 <= it <= 170
@@ -80,29 +85,26 @@ test "a stretch of mashing anywhere on the course loses time that isn't won back
   seed: u8,
 ) {
   set_time_limit(120s)
-  mashing = Drummer.mashing(1ms * min(a, b), 1ms * max(a, b))
+  mashing = Drummer.mashing(1ms * min(a, b), 1ms * max(a, b), seed)
   race = coaxed(from)
-  mashed =
-    drum_on(race, mashing, min(race.boat.distance + stretch * meter, course_length), seed: seed)
-  expect drum_on(mashed, :pushing(4)).now > drum_on(race, :pushing(4)).now
+  mashed = run_on(race, mashing, :meters(race.boat.distance / meter + stretch))
+  expect run_on(mashed, coaxing).now > run_on(race, coaxing).now
 }
 
 // So near the line, the boat gets there before the crew can fall apart.
 test "mashing the last few meters gains no more than a tick or two" {
   race = coaxed(each(188, 190, 192, 194, 196, 198))
   gap = each(1ms, 33ms, 100ms, 200ms, 300ms)
-  expect drum_on(race, :mashing(gap, gap)).now >= drum_on(race, :pushing(4)).now - 2 * tick
+  expect run_on(race, :even(gap)).now >= run_on(race, coaxing).now - 2 * tick
 }
 
 // The time of a race with a tap every `beat`, except for these gaps after the first `before` beats.
 fn time_with(beat: Duration, before: Int = 0, gaps: [Duration] = []) -> Duration {
   var race = Race.new()
-  for gap in List.filled(before, beat) + gaps {
-    race.beat()
-    race.run_until(race.now + gap)
-  }
-
-  drum_on(race, :repeating([beat])).now
+  race.play(:even(beat), :taps(before))
+  race.play(:repeating(gaps), :taps(gaps.size))
+  race.play(:even(beat))
+  race.now
 }
 
 type BurstGap = Int where 1 <= it <= 240
@@ -235,23 +237,23 @@ type LimpGap = Int where 300 <= it <= 1400
 
 test "a limping beat only beats a steady 80 if the crew holds together" (a: LimpGap, b: LimpGap) {
   set_time_limit(120s)
-  race = run(:limping(1ms * a, 1ms * b))
+  race = run(:repeating([1ms * a, 1ms * b]))
   expect race.now > 74s or race.mean_togetherness() >= 70
 }
 
-expect run(:steady(80)).now < 74s
+expect run(:even(1m / 80)).now < 74s
 
 // These keep the crew near 96 strokes a minute, and ragged, without ever quite scattering it.
 test "a fast, lurching beat loses to a crew that's together at 80" {
   race = run(
     each(
-      Drummer.limping(546ms, 658ms),
+      Drummer.repeating([546ms, 658ms]),
       :repeating([661ms, 608ms, 501ms]),
       :repeating([638ms, 518ms, 659ms, 641ms, 513ms]),
     )
   )
   expect race.mean_togetherness() < 70
-  expect race.now > run(:steady(80)).now
+  expect race.now > run(:even(1m / 80)).now
 }
 
 // A gap between beats, as a percentage of the one that the crew is ready for.
@@ -262,46 +264,28 @@ test "whatever the rhythm, a crew that stays ragged is slower than one that's to
   lurches: [Lurch; 3],
 ) {
   set_time_limit(120s)
-  var race = coaxed(from), together_at = race.now, next_beat = race.now, count = 0
+  var race = coaxed(from), together_at = race.now, distances = List<Int>()
   usual = 1m * per_minute / race.crew.ready_tempo
-  var distances = List<Int>()
-  while not race.is_finished() and distances.size < 30s / tick {
-    if race.now >= next_beat {
-      race.beat()
-      next_beat += usual * lurches[count % lurches.size] / 100
-      count += 1
-    }
-
-    race.run_until(race.now + tick)
-    distances.push(race.boat.distance)
-    if race.crew.togetherness() >= 70 { together_at = race.now }
+  race.watch(:repeating(lurches.map(lurch => usual * lurch / 100)), until: :time(30s), seen => {
+    distances.push(seen.boat.distance)
+    if seen.crew.togetherness() >= 70 { together_at = seen.now }
 
     // The boat has a second and a half to lose its way, and is then timed for as long again.
-    if race.now - together_at > 3s {
-      expect race.boat.distance - distances[distances.size - 1 - 1500ms / tick] < 4 * meter
+    if seen.now - together_at > 3s {
+      expect seen.boat.distance - distances[distances.size - 1 - 1500ms / tick] < 4 * meter
     }
-  }
+  })
 }
 
 // That's two strokes at 80, and a crew that's together covers more than 2 meters with each.
-expect run(:steady(80)).drum.beats.size < course_length / (2 * meter)
-
-// Drums steadily for `time`, and calls `watch` after every tick.
-fn Race.play(edit self, tempo: Int, time: Duration, watch: fn(Race)) {
-  interval = 1m / tempo / tick
-  for count in 0..time / tick {
-    if count % interval == 0 { @beat() }
-    @run_until(@now + tick)
-    watch(self)
-  }
-}
+expect run(:even(1m / 80)).drum.beats.size < course_length / (2 * meter)
 
 test "a rush makes strokes late, then blades clash and speed drains, and easing off mends it" {
   var race = Race.new(), most_late = 0, has_clashed = false
-  race.play(80, 12s, _ => {})
+  race.play(:even(1m / 80), :time(12s))
   cruising_speed = race.boat.speed
 
-  race.play(110, 6s, seen => {
+  race.watch(:even(540ms), until: :time(6s), seen => {
     has_clashed = has_clashed or blades_of(seen.crew).any(each => each.is_clashing)
     if not has_clashed {
       late = seen.crew.paddlers.count(each => each.timing(seen.drum.beats, seen.now) == :late)
@@ -311,13 +295,13 @@ test "a rush makes strokes late, then blades clash and speed drains, and easing 
 
   expect most_late >= 10 and has_clashed and race.boat.speed < cruising_speed * 6 / 10
 
-  race.play(75, 4800ms, _ => {})
+  race.play(:even(1m / 75), :time(4800ms))
   expect race.crew.paddlers.all(each => each.timing(race.drum.beats, race.now) == :on_time)
   expect race.boat.speed > cruising_speed * 7 / 10
 }
 
 test "the frame rate doesn't change the race" {
-  whole = run(:building(15, 140), 30ms)
+  whole = run(:rising(Rise { from: 80, tenths: 15, top: 140 }), wobbly_hand(30))
   frame = each(7ms, 25ms, 400ms)
   var race = Race.new()
   for beat in whole.drum.beats {
@@ -330,7 +314,7 @@ test "the frame rate doesn't change the race" {
 }
 
 test "nothing moves after the finish" {
-  finished = run(:steady(80))
+  finished = run(:even(1m / 80))
   var race = copy finished
   race.beat()
   race.run_until(1h)
@@ -339,9 +323,9 @@ test "nothing moves after the finish" {
 
 test "as the tempo climbs too fast, late marks begin at the bow and spread to the stern" {
   var race = Race.new(), first_late: List<Duration?> = List.filled(20, none)
-  race.play(80, 7500ms, _ => {})
+  race.play(:even(1m / 80), :time(7500ms))
   for tempo in 82..=130 by 2 {
-    race.play(tempo, 1m / tempo, seen => {
+    race.watch(:even((1m / tempo).round_down(tick)), until: :taps(1), seen => {
       for n, edit time in first_late {
         if time is none and seen.timing(n) == :late { time = seen.now }
       }
@@ -353,70 +337,45 @@ test "as the tempo climbs too fast, late marks begin at the bow and spread to th
   expect times[1] + 1s < times[11] and times[11] + 1s < times[19]
 }
 
-// A tempo that adds `tenths` of a beat a minute in each second. The default is the README's advice.
-data Rise { from: Int = 75, tenths: Int = 10, top: Int = 120 }
-
-// The taps miss by `offs_ms`, over and over, and one that's off doesn't move the ones after it.
-// Calls `watch` after every tick from five seconds in.
-fn Rise.race(self, offs_ms: [Int], watch: fn(Race)) -> Race {
-  var race = Race.new(), due = 0s, count = 0
-  while not race.is_finished() {
-    race.beat()
-    count += 1
-    tempo_millionths = min(1s * @from + due * @tenths / 10, 1s * @top).micros()
-    due += 1us * (1m.micros() * 1s.micros() / tempo_millionths)
-
-    // The race's clock starts at the first tap, even if that was off.
-    tap = due + 1ms * (offs_ms[count % offs_ms.size] - offs_ms[0])
-    while not race.is_finished() and race.stepped_to + tick <= tap {
-      race.run_until(race.stepped_to + tick)
-      if race.now >= 5s { watch(race) }
-    }
-
-    race.run_until(tap)
-  }
-
+// Races the rise with this hand, and calls `look` after every tick from five seconds in.
+fn watch_rise(rise: Rise, hand: [Int], look: fn(Race)) -> Race {
+  var race = Race.new()
+  race.watch(:rising(rise), hand: hand, seen => if seen.now >= 5s { look(seen) })
   race
 }
 
-fn rise(offs_ms: [Int], watch: fn(Race)) -> Race { Rise {}.race(offs_ms, watch) }
-
-// Returns the race's time.
-fn Rise.expect_crew_to_follow(self, offs_ms: [Int]) -> Duration {
-  race = @race(offs_ms, seen => {
+// Expects the crew to stay together with no clash, the hand to cost under half a second, and the
+// race to take less than `under`.
+fn expect_crew_to_follow(rise: Rise, hand: [Int], under: Duration = forever) {
+  race = watch_rise(rise, hand, seen => {
     expect seen.crew.togetherness() >= 80
     expect not blades_of(seen.crew).any(each => each.is_clashing)
   })
 
-  expect race.now < @race([0], _ => {}).now + 500ms
-  race.now
-}
-
-fn expect_crew_to_follow_rise(offs_ms: [Int]) {
-  expect Rise {}.expect_crew_to_follow(offs_ms) < 60s
+  expect race.now < run(:rising(rise)).now + 500ms and race.now < under
 }
 
 test "with even taps, the rise and a steady 60 or 80 keep their times" {
-  expect 57730ms <= rise([0], _ => {}).now <= 58130ms
-  expect (run(:steady(60)).now - 97900ms).abs() <= 200ms
-  expect (run(:steady(80)).now - 73490ms).abs() <= 200ms
+  expect 57730ms <= run(:rising(gentle_rise)).now <= 58130ms
+  expect (run(:even(1m / 60)).now - 97900ms).abs() <= 200ms
+  expect (run(:even(1m / 80)).now - 73490ms).abs() <= 200ms
 }
 
 test "the crew follows the rise when every second tap is 50 ms late" {
-  expect_crew_to_follow_rise([0, 50])
+  expect_crew_to_follow(gentle_rise, [0, 50], under: 60s)
 }
 
 test "the crew follows the rise when taps are on time, 30 ms late and 30 ms early" {
-  expect_crew_to_follow_rise([0, 30, -30])
+  expect_crew_to_follow(gentle_rise, [0, 30, -30], under: 60s)
 }
 
 test "the rise takes under a minute when two taps in four are 40 ms off" {
-  expect rise([0, 0, 40, -40], _ => {}).now < 60s
+  expect run(:rising(gentle_rise), [0, 0, 40, -40]).now < 60s
 }
 
 test "the crew follows the rise with any steady hand" (hand: SteadyHand) {
   set_time_limit(120s)
-  expect_crew_to_follow_rise(hand)
+  expect_crew_to_follow(gentle_rise, hand, under: 60s)
 }
 
 // A drawn hand seldom stays at its limits, which is where the gaps swing the most.
@@ -424,17 +383,18 @@ test "the crew follows the rise with every short pattern of taps that are 30 ms 
   set_time_limit(120s)
   size = each(2..=5)
   late_bits = each(0..1 << size)
-  expect_crew_to_follow_rise(List.filled_by(size, n => (late_bits >> n) % 2 * 60 - 30))
+  hand = List.filled_by(size, n => (late_bits >> n) % 2 * 60 - 30)
+  expect_crew_to_follow(gentle_rise, hand, under: 60s)
 }
 
 test "a steady hand with no pattern is never taken for a rush on the rise" (seed: u8) {
   set_time_limit(120s)
   var rng = random.new(seed)
   hand = List.filled_by(120, _ => 30 * rng.between(-1, 1))
-  expect rise(hand, seen => { expect seen.crew.rush(seen.cue()) == 0 }).now < 60s
+  race = watch_rise(gentle_rise, hand, seen => { expect seen.crew.rush(seen.cue()) == 0 })
+  expect race.now < 60s
 }
 
-const steepest_gentle_rise = Rise { from: 80, tenths: 15, top: 130 }
 const swinging_hand = [-30, 30, -30, 30, 30, 30]
 
 type GentleStart = Int where 75 <= it <= 80
@@ -448,29 +408,30 @@ test "a steady hand keeps the crew on a gentle rise, and costs under half a seco
   hand: SteadyHand,
 ) {
   set_time_limit(120s)
-  _ = Rise { from, tenths, top }.expect_crew_to_follow(hand)
+  expect_crew_to_follow(Rise { from, tenths, top }, hand)
 }
 
 test "the crew follows the steepest gentle rises with every pattern of six taps that are 30 ms off" {
   set_time_limit(120s)
   late_bits = each(0..1 << 6)
   hand = List.filled_by(6, n => (late_bits >> n) % 2 * 60 - 30)
-  _ = Rise { ..steepest_gentle_rise, from: each(75, 80) }.expect_crew_to_follow(hand)
+  expect_crew_to_follow(Rise { ..sprint, from: each(75, 80) }, hand)
 }
 
 test "a rise to 140 is too much for a hand that the crew follows up to 130" {
-  expect (steepest_gentle_rise.expect_crew_to_follow(swinging_hand) - 52190ms).abs() < 500ms
+  expect_crew_to_follow(sprint, swinging_hand)
+  expect (run(:rising(sprint), swinging_hand).now - 52190ms).abs() < 500ms
 
   too_high = Rise { from: 75, tenths: 15, top: 140 }
-  expect too_high.race([0], _ => {}).now == 52670ms
-  expect too_high.race(swinging_hand, _ => {}).now == 58280ms
+  expect run(:rising(too_high)).now == 52670ms
+  expect run(:rising(too_high), swinging_hand).now == 58280ms
 }
 
 // This is the exception that README.md gives.
 test "a rare steady hand does shake the crew on the steepest gentle rise" {
   hand = List.filled(35, -30) + [-5, 30, 25, -30, -20, -5, 10, 30] + List.filled(100, -30)
   var least_together = 100, has_clashed = false
-  race = steepest_gentle_rise.race(hand, seen => {
+  race = watch_rise(sprint, hand, seen => {
     least_together = min(least_together, seen.crew.togetherness())
     has_clashed = has_clashed or blades_of(seen.crew).any(each => each.is_clashing)
   })
@@ -480,10 +441,10 @@ test "a rare steady hand does shake the crew on the steepest gentle rise" {
 
 test "going straight from 80 to 120 makes strokes late, blades clash and the boat slow" {
   var race = Race.new(), most_late = 0, has_clashed = false
-  race.play(80, 10500ms, _ => {})
+  race.play(:even(1m / 80), :time(10500ms))
   cruising_speed = race.boat.speed
 
-  race.play(120, 1500ms, seen => {
+  race.watch(:even(1m / 120), until: :time(1500ms), seen => {
     has_clashed = has_clashed or blades_of(seen.crew).any(each => each.is_clashing)
     late = seen.crew.paddlers.count(each => each.timing(seen.drum.beats, seen.now) == :late)
     most_late = max(most_late, late)
@@ -491,6 +452,6 @@ test "going straight from 80 to 120 makes strokes late, blades clash and the boa
 
   expect most_late >= 10 and has_clashed
 
-  race.play(120, 4500ms, _ => {})
+  race.play(:even(1m / 120), :time(4500ms))
   expect race.boat.speed < cruising_speed / 2
 }

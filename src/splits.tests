@@ -1,4 +1,4 @@
-import ./drummers { Drummer, run }
+import ./drummers { Drummer, coaxing, run }
 import ./race { Race }
 
 // Plays the beats of `whole` again, and watches the boat and the crew in every tick.
@@ -27,7 +27,8 @@ fn watched_splits(whole: Race) -> List<Split> {
 }
 
 test "the splits are what an onlooker saw, and the last is the finish" {
-  race = run(each(Drummer.silent, :steady(80), :pushing(4), :pushing(16), :mashing(60ms, 250ms)))
+  race =
+    run(each(Drummer.silent, :even(1m / 80), coaxing, :pushing(16), :mashing(60ms, 250ms, seed: 1)))
   expect race.splits.passed == watched_splits(race)
   expect race.splits.passed.last()?.time == race.now
 }
