@@ -2,6 +2,7 @@
 // and `play` or `watch` taps them out. Times are exact, and never rounded to ticks.
 import random
 import ./boat { meter }
+import ./game { Game }
 import ./race { Race }
 import ./units { per_minute, tick }
 
@@ -111,6 +112,16 @@ pub Race is Drummable {
       ready_tempo: @crew.ready_tempo,
       is_over: @is_finished(),
     }
+  }
+}
+
+// A game takes a wait of over a second for a pause, so `watch` a drummer who leaves longer gaps.
+pub Game is Drummable {
+  fn tap(edit self) { @beat() }
+  fn wait_until(edit self, clock: Duration) { @catch_up(clock) }
+
+  fn progress(self) -> Progress {
+    Progress { ..@race.progress(), clock: @clock, is_over: @stage() is :finished }
   }
 }
 

@@ -1,17 +1,14 @@
 import ./boat { Boat }
 import ./crew { Crew }
+import ./drummers { Drummable, Drummer, coaxing }
 import ./rival { Rival }
 
 fn Game.wait(edit self, time: Duration) { @catch_up(@clock + time) }
 
-// Drums from the start line to the finish, and returns the time.
-fn Game.race_at(edit self, interval: Duration) -> Duration {
+// Goes to the next start line, drums to the finish, and returns the time.
+fn Game.race_next(edit self, drummer: Drummer) -> Duration {
   @restart()
-  while @stage() is not :finished {
-    @beat()
-    @wait(interval)
-  }
-
+  @play(drummer)
   @race.now
 }
 
@@ -26,10 +23,10 @@ test "the race waits for the first beat" {
 
 test "the ghost is the fastest race so far" {
   var game = Game.new()
-  first = game.race_at(900ms)
+  first = game.race_next(:even(900ms))
   expect game.opponent is none and game.best?.now == first
-  expect game.race_at(1s) > first and game.opponent?.original.now == first
-  fastest = game.race_at(750ms)
+  expect game.race_next(:even(1s)) > first and game.opponent?.original.now == first
+  fastest = game.race_next(:even(750ms))
   expect fastest < first and game.opponent?.original.now == first
   game.restart()
   expect game.opponent?.original.now == fastest and game.opponent?.replay == Race.new()
@@ -37,7 +34,7 @@ test "the ghost is the fastest race so far" {
 
 test "the same beats keep level with the ghost, stroke for stroke" {
   var game = Game.new()
-  _ = game.race_at(777ms)
+  _ = game.race_next(:even(777ms))
   game.restart()
   while game.stage() is not :finished {
     game.beat()
@@ -49,35 +46,22 @@ test "the same beats keep level with the ghost, stroke for stroke" {
   }
 }
 
+// Beats fall between frames of this length, as keys do.
 const frame = 130ms
-
-// Drums these gaps over and over from the start line to the finish, and calls `watch` after every
-// frame. Beats fall between the frames, as keys do.
-fn Game.race_with(edit self, gaps: [Duration], watch: fn(Game)) {
-  @restart()
-  var next_beat = @clock, next_frame = @clock + frame, count = 0
-  while @stage() is not :finished {
-    @catch_up(min(next_beat, next_frame))
-    if @clock == next_beat {
-      @beat()
-      next_beat += gaps[count % gaps.size]
-      count += 1
-    } else {
-      next_frame += frame
-      watch(self)
-    }
-  }
-}
 
 // Expects the ghost to show in every frame what the player saw in the first race, while the player
 // is now slower and on other beats.
 fn expect_faithful_ghost(gaps: [Duration]) {
   var game = Game.new(), seen = Map<Duration, (Crew, Boat)>(), frames = 0
-  game.race_with(gaps, first => { seen[first.race.now] = (first.race.crew, first.race.boat) })
+  game.watch(:repeating(gaps), frame: frame, first => {
+    seen[first.race.now] = (first.race.crew, first.race.boat)
+  })
+
   original = copy game.race
   seen[original.now] = (original.crew, original.boat)
 
-  game.race_with([311ms], second => {
+  game.restart()
+  game.watch(:even(311ms), frame: frame, second => {
     replay = second.opponent?.replay else panic("there's no ghost")
     if second.stage() is :finished { return }
     expect seen.get(min(second.race.now, original.now)) == (replay.crew, replay.boat)
@@ -126,7 +110,7 @@ test "a race that's given up doesn't count" {
 
 test "a beat after the finish doesn't start another race" {
   var game = Game.new()
-  time = game.race_at(750ms)
+  time = game.race_next(:even(750ms))
   game.beat()
   game.wait(1s)
   expect game.stage() == :finished and game.race.now == time
@@ -146,26 +130,22 @@ fn in_the_heat() -> Game {
   game
 }
 
-// Goes to the start line, and plays the beats of that rival's race, and then its last gap on.
-fn Game.race_as(edit self, rival: Rival) {
+// Plays the beats of that rival's race, and then its last gap again.
+fn drummer_of(rival: Rival) -> Drummer {
   beats = rival.run().drum.beats
   gaps = List.filled_by(beats.size - 1, n => beats[n + 1] - beats[n])
-  @race_with(gaps + [gaps[gaps.size - 1]], _ => {})
+  :repeating(gaps + [gaps[gaps.size - 1]])
 }
 
 test "if I play a rival's beats, we tie, stroke for stroke, and that costs nothing" {
   var game = in_the_heat()
   for rival in Rival.all {
-    game.race_as(rival)
+    _ = game.race_next(drummer_of(rival))
     expect game.regatta?.rival == rival and game.outcome() == :dead_heat
     expect game.opponent?.replay == game.race
     game.restart()
     expect game.regatta?.rival == rival and game.regatta?.has_second_chance == true
-
-    while game.stage() is not :finished {
-      game.beat()
-      game.wait(1m * 1000 / (game.race.crew.ready_tempo + 4000))
-    }
+    game.play(coaxing)
   }
 
   expect game.standing() is some(:champion)
@@ -178,7 +158,7 @@ test "if I play a rival's beats, we tie, stroke for stroke, and that costs nothi
 
 test "a rival takes no notice of me" {
   var game = in_the_heat(), alone = Ghost.new(Rival.mill_ducks.run())
-  game.race_with([each(33ms, 600ms, 1h)], seen => {
+  game.watch(:even(each(33ms, 600ms, 1h)), frame: frame, seen => {
     alone.run_until(seen.race.now)
     expect seen.opponent?.replay == alone.replay
   })
@@ -193,8 +173,7 @@ test "a rival races the same race, whichever round I began at" {
     game.restart()
     var alone = Ghost.new(rival.run())
     while game.stage() is not :finished {
-      game.beat()
-      game.wait(1m * 1000 / (game.race.crew.ready_tempo + 4000))
+      game.play(coaxing, :taps(1))
       alone.run_until(game.race.now)
       expect game.opponent == alone
     }
@@ -203,7 +182,7 @@ test "a rival races the same race, whichever round I began at" {
 
 test "the wins of a regatta that I left don't count in the one that I pick" {
   var game = in_the_heat()
-  for _ in 0..3 { game.race_as(:golden_dragons) }
+  for _ in 0..3 { _ = game.race_next(drummer_of(:golden_dragons)) }
   expect game.standing() is some(:still_in(next)) and next.rival == :golden_dragons
   game.pick_round(:golden_dragons)
   expect game.regatta?.after(:won) is some(:won_without_title)
@@ -211,9 +190,9 @@ test "the wins of a regatta that I left don't count in the one that I pick" {
 
 test "a regatta race that I finish counts for my ghost, won or lost, and a rival's never does" {
   var game = in_the_heat()
-  lost = game.race_at(1s)
+  lost = game.race_next(:even(1s))
   expect game.outcome() == :lost and game.best?.now == lost
-  won = game.race_at(700ms)
+  won = game.race_next(:even(700ms))
   expect game.outcome() == :won and game.best?.now == won
   game.toggle_regatta()
   expect game.regatta is none and game.stage() == :ready and game.opponent?.original.now == won
@@ -233,7 +212,7 @@ test "giving up is a loss that stops both boats, and doesn't count for my ghost"
 
 test "once I'm out, I can go back to the ghost, or begin a new regatta afresh" {
   var game = in_the_heat()
-  for _ in 0..2 { _ = game.race_at(1s) }
+  for _ in 0..2 { _ = game.race_next(:even(1s)) }
   expect game.standing() is some(:out)
 
   var again = copy game

@@ -1,15 +1,8 @@
 import ./blade { blades_of }
+import ./drummers { Drummable, coaxing }
 import ./picture { Ink }
 import ./rival { Rival }
 import ./units { tick }
-
-fn Game.play(edit self, interval: Duration, time: Duration, watch: fn(Game)) {
-  for count in 0..time / tick {
-    if count % (interval / tick) == 0 { @beat() }
-    @catch_up(@clock + tick)
-    watch(self)
-  }
-}
 
 fn screen(game: Game, size: (Int, Int), palette: ColorSupport = :ansi256) -> Frame {
   var frame = Frame.new(size)
@@ -22,7 +15,7 @@ fn seat_column(n: Int) -> Int { 53 - n / 2 * 4 }
 
 test "a blade is shown deep in the water exactly when it's pulling" {
   var game = Game.new()
-  game.play(each(750ms, 500ms), 4s, seen => {
+  game.watch(:even(each(750ms, 500ms)), until: :time(4s), seen => {
     picture = draw(seen, 80, 42)
     blades = blades_of(seen.race.crew)
     for side, row in [20, 37] {
@@ -46,7 +39,7 @@ test "a letter on a paddler agrees with when their blade was seen to enter the w
   var catches = List.filled(20, List<Duration>()), was_in = [false; 20]
   for gap in [75, 75, 75, 75, 62, 60, 55, 50, 50, 45, 12, 9, 110, 100, 100, 130, 75, 75, 75] {
     beats.push(game.clock)
-    game.play(tick * gap, tick * gap, seen => {
+    game.watch(:even(tick * gap), until: :taps(1), seen => {
       lines = screen(seen, (80, 21)).text().lines().map(line => line.char_list())
       for n, blade in blades_of(seen.race.crew) {
         if blade.is_in_water() and not was_in[n] { catches[n].push(seen.clock) }
@@ -82,7 +75,7 @@ fn watch_letters(gaps: [Duration], zoom: Int, palette: ColorSupport) -> Set<Char
   var catches = List.filled(20, List<Duration>()), was_in = [false; 20]
   for gap in gaps {
     beats.push(game.clock)
-    game.play(gap, gap, seen => {
+    game.watch(:even(gap), until: :taps(1), seen => {
       for n, blade in blades_of(seen.race.crew) {
         if blade.is_in_water() and not was_in[n] { catches[n].push(seen.clock) }
         was_in[n] = blade.is_in_water()
@@ -124,9 +117,9 @@ test "the letters are right however unevenly the drum is played" (gaps: [GapTick
 test "clashes are shown, with or without colors" {
   palette = each(ColorSupport.all)
   var game = Game.new()
-  game.play(750ms, 6s, _ => {})
+  game.play(:even(750ms), :time(6s))
   expect not screen(game, (80, 21), palette).text().contains("*")
-  game.play(400ms, 6s, _ => {})
+  game.play(:even(400ms), :time(6s))
   expect screen(game, (80, 21), palette).text().contains("*")
 }
 
@@ -142,19 +135,19 @@ fn ghost_nose(game: Game) -> Int? {
 
 test "the ghost starts level, and drops back if the player is faster" {
   var game = Game.new()
-  game.play(800ms, 90s, _ => {})
+  game.play(:even(800ms))
   expect ghost_nose(game) is none
   game.restart()
   expect ghost_nose(game) == 73
-  game.play(700ms, 15s, _ => {})
+  game.play(:even(700ms), :time(15s))
   expect ghost_nose(game) is some(x) and 30 < x < 65
 }
 
 test "the ghost's paddles move to its own beats, and not to the player's" {
   var game = Game.new(), differences = 0
-  game.play(800ms, 90s, _ => {})
+  game.play(:even(800ms))
   game.restart()
-  game.play(850ms, 4s, seen => {
+  game.watch(:even(850ms), until: :time(4s), seen => {
     picture = draw(seen, 80, 42)
     var shown = 0
     for x in 0..80 {
@@ -179,19 +172,11 @@ fn right_blades_in_water(race: Race) -> Int {
   count
 }
 
-// Drums to the finish, a little faster than the crew is ready for, which beats every rival.
-fn Game.win(edit self) {
-  while @stage() is not :finished {
-    @beat()
-    @catch_up(@clock + 1m * 1000 / (@race.crew.ready_tempo + 4000))
-  }
-}
-
 fn at_the_start_against(rival: Rival) -> Game {
   var game = Game.new()
   game.toggle_regatta()
   for _ in 0..Int(rival) {
-    game.win()
+    game.play(coaxing)
     game.restart()
   }
 
@@ -208,7 +193,7 @@ test "each rival is a solid boat in colors of its own, whose blades are shown as
 
   var game = at_the_start_against(rival)
   expect draw(game, 80, 40).at(30, 7) == hull and draw(game, 80, 40).at(30, 10) == deck
-  game.play(850ms, 2s, seen => {
+  game.watch(:even(850ms), until: :time(2s), seen => {
     picture = draw(seen, 80, 40)
     var shown = 0
     for x in 0..80 {
@@ -237,7 +222,7 @@ test "confetti falls for winning the final, and for no other race" {
   rival = each(Rival.all)
   var game = at_the_start_against(rival), scraps = 0
   if each(false, true) { game.pick_round(rival) }
-  game.win()
+  game.play(coaxing)
   picture = draw(game, 80, 40)
   for x in 0..80 {
     for y in 20..40 {
