@@ -36,14 +36,10 @@ test "the same beats keep level with the ghost, stroke for stroke" {
   var game = Game.new()
   _ = game.race_next(:even(777ms))
   game.restart()
-  while game.stage() is not :finished {
-    game.beat()
-    for part in [300ms, 477ms] {
-      game.wait(part)
-      expect game.opponent?.replay.boat == game.race.boat
-      expect game.opponent?.replay.crew == game.race.crew
-    }
-  }
+  game.watch(:even(777ms), frame: 111ms, seen => {
+    expect seen.opponent?.replay.boat == seen.race.boat
+    expect seen.opponent?.replay.crew == seen.race.crew
+  })
 }
 
 // Beats fall between frames of this length, as keys do.

@@ -1,6 +1,7 @@
 // A Session runs the view with no terminal.
 
 import extra/tui { Frame }
+import ./drummers { Drummable, Drummer, Progress, Rise, gentle_rise, sprint }
 import ./keyboard { KeyLog }
 
 type Player {
@@ -8,6 +9,8 @@ type Player {
   session: ui.Session = ui.Session.new((80, 24)),
   log: KeyLog = KeyLog.new(),
   clock: Duration = 0s,
+  // The screen as it was last drawn.
+  shown: Text = "",
 }
 
 fn Player.screen(edit self) -> Text {
@@ -15,46 +18,39 @@ fn Player.screen(edit self) -> Text {
     show(edit @game, :ansi256, () => @log.take_inputs())
   })
 
-  frame.text()
+  @shown = frame.text()
+  @shown
 }
 
 // Presses the keys, and returns the screen as it is `wait` later.
 fn Player.press(edit self, keys: Str, wait: Duration = 0s) -> Text {
+  @send(keys)
+  @wait_until(@clock + wait)
+  @shown
+}
+
+fn Player.send(edit self, keys: Str) {
   @log.note(keys, @clock)
   @session.send_keys(keys)
   _ = @screen()
-  @clock += wait
-  @log.note([], @clock)
-  @session.advance(wait)
-  @screen()
 }
 
-fn Player.race_at(edit self, interval: Duration) -> Text {
-  while @game.stage() != :finished { _ = @press(" ", interval) }
-  @screen()
-}
+Player is Drummable {
+  fn tap(edit self) { @send(" ") }
 
-// Taps to the finish. After a beat at t seconds, the next is due 60 / tempo(t) seconds later. The
-// taps miss by `offs`, over and over. `watch` is given the screen just before each of them.
-fn Player.race_with(
-  edit self,
-  tempo: fn(F64) -> F64,
-  offs: [Duration],
-  watch: fn(Game, Str),
-) -> Text {
-  var due = 0s, count = 0
-  while @game.stage() != :finished {
-    due += 1us * ((60e6 / tempo(due.float_seconds())).floor().to_int() else panic("no tempo"))
-    count += 1
-    screen = @press(" ", due + offs[count % offs.size] - offs[0] - @game.race.now)
-    watch(@game, screen)
+  fn wait_until(edit self, clock: Duration) {
+    @log.note([], clock)
+    @session.advance(clock - replace(edit @clock, clock))
+    _ = @screen()
   }
 
-  @screen()
+  fn progress(self) -> Progress { Progress { ..@game.progress(), clock: @clock } }
 }
 
-fn Player.race(edit self, tempo: fn(F64) -> F64) -> Text {
-  @race_with(tempo, [0s], (_, _) => {})
+// Taps to the finish, and returns the screen.
+fn Player.race(edit self, drummer: Drummer, hand: [Int] = [0]) -> Text {
+  @play(drummer, hand: hand)
+  @screen()
 }
 
 // The words and figures in each row of the finish card's table, after the distance.
@@ -95,40 +91,42 @@ test "a beat has the time of its key, even between frames" {
 
 test "the screen shows the tempo, and says when it's too fast" {
   var player = Player {}
-  for _ in 0..8 { _ = player.press(" ", 750ms) }
+  player.play(:even(750ms), :taps(8))
   expect player.screen().contains("Drum   80/min ==========█")
   expect player.screen().contains("Together! A touch faster")
-  for _ in 0..8 { _ = player.press(" ", 500ms) }
+  player.play(:even(500ms), :taps(8))
   expect player.screen().contains("Too fast! Ease off to 80")
 }
 
 test "each result is told against the ghost" {
   var player = Player {}
-  expect player.race_at(800ms).contains("That run is now your ghost")
+  expect player.race(:even(800ms)).contains("That run is now your ghost")
   best = player.game.race.now.float_seconds().to_fixed(2)
   expect player.press("r").contains("Time to beat: {best} s")
-  expect player.race_at(800ms).contains("A dead heat")
+  expect player.race(:even(800ms)).contains("A dead heat")
 
   _ = player.press("r")
-  for _ in 0..20 { _ = player.press(" ", 900ms) }
+  player.play(:even(900ms), :taps(20))
   expect player.screen().contains("m ahead")
-  expect player.race_at(900ms).contains("The ghost won by")
+  expect player.race(:even(900ms)).contains("The ghost won by")
 
   _ = player.press("r")
-  screen = player.race_at(700ms)
+  screen = player.race(:even(700ms))
   expect screen.contains("A new best!") and screen.contains("m behind")
 }
 
 test "the table has only my figures in the first race, and the ghost's beside them in the next" {
   var player = Player {}
-  first = player.race(t => if 20.0 <= t < 26.0 { 130.0 } else { 80.0 })
+  player.play(:even(1m / 80), :taps(27))
+  player.play(:even(1m / 130), :taps(13))
+  first = player.race(:even(1m / 80))
   expect are_near(column(first, 0), [20.15, 42.44, 60.23, 78.0])
   expect are_near(column(first, 1), [91.0, 68.0, 93.0, 93.0], 3.0)
   expect table_rows(first).all(row => row.size == 2) and not first.contains("Gap")
   expect first.contains("Finished in {column(first, 0)[3]} s")
 
   _ = player.press("r")
-  second = player.race(_ => 80.0)
+  second = player.race(:even(1m / 80))
   expect column(second, 1) == column(first, 0)
   expect column(second, 2)[0] == "0.00" and are_near(column(second, 2)[1..], [4.5, 4.5, 4.5])
   expect column(second, 3) == ["level", "ahead", "ahead", "ahead"]
@@ -137,9 +135,9 @@ test "the table has only my figures in the first race, and the ghost's beside th
 
 test "a small terminal loses the strip and the table before the result" {
   var player = Player {}
-  _ = player.race(_ => 80.0)
+  player.play(:even(1m / 80))
   _ = player.press("r")
-  _ = player.race(_ => 60.0)
+  player.play(:even(1m / 60))
   for rows in 5..=24 {
     for columns in [28, 40, 44, 60, 80] {
       player.session.resize((columns, rows))
@@ -150,9 +148,6 @@ test "a small terminal loses the strip and the table before the result" {
     }
   }
 }
-
-fn herons(t: F64) -> F64 { min(75.0 + t, 120.0) }
-fn sprint(t: F64) -> F64 { min(80.0 + 1.5 * t, 130.0) }
 
 fn says(screen: Str, phrases: [Str]) -> Bool { phrases.all(phrase => screen.contains(phrase)) }
 
@@ -167,55 +162,55 @@ fn markers(screen: Str) -> Text {
 test "a rival that beat me stays in front on the strip" {
   var player = Player {}
   _ = player.press("g")
-  lost = player.race_at(820ms)
+  lost = player.race(:even(820ms))
   expect says(lost, ["Finished in 80.21 s", "The Mill Ducks won by 6.72 s"])
   expect track(lost).ends_with("YR")
 }
 
 test "a ghost that beat me stays in front on the strip" {
   var player = Player {}
-  expect player.race_at(760ms).contains("Finished in 74.50 s")
+  expect player.race(:even(760ms)).contains("Finished in 74.50 s")
   _ = player.press("r")
-  lost = player.race_at(780ms)
+  lost = player.race(:even(780ms))
   expect says(lost, ["Finished in 76.46 s", "The ghost won by 1.96 s"])
   expect track(lost).ends_with("YG")
 }
 
 test "when I win, my marker is on the finish line, and the ghost's is behind it" {
   var player = Player {}
-  _ = player.race_at(780ms)
+  player.play(:even(780ms))
   _ = player.press("r")
-  won = player.race_at(760ms)
+  won = player.race(:even(760ms))
   expect won.contains("You beat the ghost by 1.96 s")
   expect track(won).ends_with("Y") and markers(won) == "GY"
 }
 
 test "after a dead heat with the ghost, my marker is in front" {
   var player = Player {}
-  _ = player.race_at(760ms)
+  player.play(:even(760ms))
   _ = player.press("r")
-  tie = player.race_at(760ms)
+  tie = player.race(:even(760ms))
   expect tie.contains("A dead heat") and track(tie).ends_with("GY")
 }
 
 test "after a narrow win, the status line says that the ghost is just behind" {
   var player = Player {}
-  expect player.race_at(759_880us).contains("Finished in 74.51 s")
+  expect player.race(:even(759_880us)).contains("Finished in 74.51 s")
   _ = player.press("r")
-  expect says(player.race_at(760ms), ["You beat the ghost by 0.01 s", "Ghost just behind"])
+  expect says(player.race(:even(760ms)), ["You beat the ghost by 0.01 s", "Ghost just behind"])
 }
 
 test "after a narrow win, the status line says that the rival is just behind" {
   var player = Player {}
   _ = player.press("2")
-  won = player.race_at(676_100us)
+  won = player.race(:even(676_100us))
   expect says(won, ["You beat the Firecrackers by 0.01 s", "Firecrackers just behind"])
 }
 
 test "the status line says level at the start, and that the rival has finished after a dead heat" {
   var player = Player {}
   expect player.press("1").contains("Level with the Mill Ducks")
-  tie = player.race_at(750ms)
+  tie = player.race(:even(750ms))
   expect says(tie, ["Finished in 73.49 s", "A dead heat", "Mill Ducks have finished"])
 }
 
@@ -224,15 +219,15 @@ test "the strip tells a dead heat with the Herons from a narrow loss" {
   var player = Player {}
   for keys in ["g", "r"] {
     _ = player.press(keys)
-    _ = player.race(t => herons(t))
+    player.play(:rising(gentle_rise))
   }
 
   _ = player.press("r")
-  tie = player.race(t => herons(t))
+  tie = player.race(:rising(gentle_rise))
   expect tie.contains("A dead heat with the Herons") and track(tie).ends_with("RY")
 
   _ = player.press("r")
-  lost = player.race(t => min(75.0 + t, 119.0))
+  lost = player.race(:rising(Rise { ..gentle_rise, top: 119 }))
   expect lost.contains("The Herons won by 0.") and track(lost).ends_with("YR")
 }
 
@@ -242,10 +237,7 @@ fn expect_one_result(ghost_gap: Duration, my_gap: Duration, columns: Int = 80) -
   var player = Player {}
   for gap in [ghost_gap, my_gap] {
     player.game.restart()
-    while player.game.stage() != :finished {
-      player.game.beat()
-      player.game.catch_up(player.game.clock + gap)
-    }
+    player.game.play(:even(gap))
   }
 
   // A narrower terminal would cut off the end of the status line.
@@ -293,10 +285,12 @@ test "a regatta is won, through a dead heat and a lost final" {
   set_time_limit(120s)
   var player = Player {}
   expect says(player.press("g"), ["the heat", "Mill Ducks", "still have your second chance"])
-  heat = player.race_with(t => herons(t), [0s], (_, screen) => {
-    expect markers(screen) is "RY" | "YR" and screen.lines()[0].contains("Mill Ducks")
+  player.watch(:rising(gentle_rise), frame: 500ms, seen => {
+    expect markers(seen.shown) is "RY" | "YR" and seen.shown.lines()[0].contains("Mill Ducks")
   })
 
+  heat = player.screen()
+  expect heat.lines()[0].contains("Mill Ducks")
   expect are_near(column(heat, 0), [19.33, 33.56, 46.09, 57.94])
   expect are_near(column(heat, 1), [20.15, 37.93, 55.71, 73.49])
   expect are_near(column(heat, 2)[3..], [15.55]) and markers(heat) == "RY"
@@ -307,27 +301,27 @@ test "a regatta is won, through a dead heat and a lost final" {
   expect heat.contains("Mill Ducks 43.") or heat.contains("Mill Ducks 44.")
 
   expect says(player.press("r"), ["the quarter-final", "Firecrackers"])
-  quarter = player.race(t => herons(t))
+  quarter = player.race(:rising(gentle_rise))
   expect are_near(column(quarter, 1), [17.11, 35.1, 50.93, 66.76])
   expect column(quarter, 3) == ["behind", "ahead", "ahead", "ahead"]
   expect says(quarter, ["You beat the Firecrackers", "r for the semi-final"])
 
   _ = player.press("r")
-  tie = player.race(t => herons(t))
+  tie = player.race(:rising(gentle_rise))
   expect says(tie, ["A dead heat with the Herons", "the semi-final again"])
   expect column(tie, 2) == ["0.00", "0.00", "0.00", "0.00"] and markers(tie) == "RY"
   expect says(player.press("r"), ["the semi-final", "Herons", "still have your second chance"])
 
-  semi = player.race(t => sprint(t))
+  semi = player.race(:rising(sprint))
   expect are_near(column(semi, 0)[3..], [52.19]) and semi.contains("r for the final")
   _ = player.press("r")
-  lost = player.race(t => herons(t))
+  lost = player.race(:rising(gentle_rise))
   expect are_near(column(lost, 1)[3..], [54.29])
   expect says(lost, ["Golden Dragons won by {column(lost, 2)[3]} s", "You have a second chance"])
   expect track(lost).ends_with("YR")
 
   expect says(player.press("r"), ["the final", "Golden Dragons", "used your second chance"])
-  won = player.race_with(t => sprint(t), [30ms, -30ms], (_, _) => {})
+  won = player.race(:rising(sprint), [30, -30])
   expect says(won, ["You beat the Golden Dragons", "You won the regatta!", "CHAMPIONS"])
   expect says(player.press("r"), ["Time to beat: 52.", "Level with the ghost"])
   expect player.game.best is some(best) and (best.now - 52200ms).abs() <= 200ms
@@ -336,10 +330,11 @@ test "a regatta is won, through a dead heat and a lost final" {
 test "I race on after the rival has finished, and my own time becomes the ghost" {
   var player = Player {}
   _ = player.press("g")
-  lost = player.race_with(_ => 60.0, [0s], (game, screen) => {
-    expect screen.contains("Mill Ducks have finished") == (game.race.now >= 73490ms)
+  player.watch(:even(1m / 60), frame: 1s, seen => {
+    expect seen.shown.contains("Mill Ducks have finished") == (seen.game.race.now >= 73490ms)
   })
 
+  lost = player.screen()
   expect are_near(column(lost, 0)[3..], [97.85]) and column(lost, 1)[3] == "73.49"
   expect says(player.press("r"), ["used your second chance", "g leave regatta", "*  clash"])
   expect player.press("g").contains("Time to beat: {column(lost, 0)[3]} s")
@@ -349,7 +344,7 @@ test "I race on after the rival has finished, and my own time becomes the ghost"
 test "giving up costs the second chance, and a later loss puts me out" {
   var player = Player {}
   _ = player.press("g")
-  for _ in 0..13 { _ = player.press(" ", 770ms) }
+  player.play(:even(770ms), :taps(13))
   before = player.screen()
   expect player.press("g") == before
 
@@ -359,9 +354,9 @@ test "giving up costs the second chance, and a later loss puts me out" {
   start = player.press("r")
   expect says(start, ["the heat", "used your second chance"]) and player.press("r") == start
 
-  expect player.race(t => herons(t)).contains("You beat the Mill Ducks")
+  expect player.race(:rising(gentle_rise)).contains("You beat the Mill Ducks")
   _ = player.press("r")
-  expect says(player.race(_ => 80.0), ["The Firecrackers won by", "You're out", "g regatta"])
+  expect says(player.race(:even(1m / 80)), ["The Firecrackers won by", "You're out", "g regatta"])
   expect says(player.press("r"), ["Time to beat: 57.", "Level with the ghost"])
 }
 
@@ -377,10 +372,10 @@ test "on the card that says I'm out, g begins a new regatta" {
 test "a stop of five seconds moves neither boat, and leaves the rival's times as they were" {
   var player = Player {}
   _ = player.press("g")
-  for _ in 0..20 { _ = player.press(" ", 700ms) }
+  player.play(:even(700ms), :taps(20))
   before = player.screen().lines()[..2].join("\n")
   expect player.press("", 5s).starts_with(before)
-  while player.game.stage() != :finished { _ = player.press(" ", 700ms) }
+  player.play(:even(700ms))
   expect column(player.screen(), 1) == ["20.15", "37.93", "55.71", "73.49"]
 }
 
@@ -404,9 +399,9 @@ test "1 to 4 pick a round at the start line, and the other digits do nothing" {
 test "from a round that I picked, a loss uses my second chance, and a win takes me on" {
   var player = Player {}
   _ = player.press("2")
-  expect says(player.race_at(750ms), ["Finished in 73.49 s", "The Firecrackers won by 6.72 s"])
+  expect says(player.race(:even(750ms)), ["Finished in 73.49 s", "The Firecrackers won by 6.72 s"])
   _ = player.press("r")
-  won = player.race(t => herons(t))
+  won = player.race(:rising(gentle_rise))
   expect says(won, ["Finished in 57.92 s", "You beat the Firecrackers by 8.85 s"])
   expect says(player.press("r"), ["Regatta: the semi-final", "used your second chance"])
 }
@@ -414,7 +409,7 @@ test "from a round that I picked, a loss uses my second chance, and a win takes 
 test "when the Golden Dragons put me out, 4 gives me another go at them" {
   var player = Player {}
   _ = player.press("4")
-  lost = player.race(t => herons(t))
+  lost = player.race(:rising(gentle_rise))
   expect column(lost, 1)[3] == "54.29" and lost.contains("The Golden Dragons won by 3.63 s")
   expect player.press("r r").contains("You're out")
   expect is_fresh_start(player.press("4"), "final")
@@ -424,7 +419,7 @@ test "when the Golden Dragons put me out, 4 gives me another go at them" {
 test "the sprint beats the Golden Dragons, even with taps that are 30 ms off" {
   var player = Player {}
   _ = player.press("4")
-  won = player.race_with(t => sprint(t), [-30ms, 30ms, -30ms, 30ms, 30ms, 30ms], (_, _) => {})
+  won = player.race(:rising(sprint), [-30, 30, -30, 30, 30, 30])
   expect won.contains("You beat the Golden Dragons") and are_near(column(won, 0)[3..], [52.19], 0.5)
 }
 
@@ -454,11 +449,11 @@ test "a round that I pick after giving up has a new second chance" {
 
 test "with no regatta, a digit does nothing until the finish card" {
   var player = Player {}
-  for _ in 0..6 { _ = player.press(" ", 760ms) }
+  player.play(:even(760ms), :taps(6))
   before = player.press(" ", 440ms)
   expect player.game.race.now == 5s and player.press("2") == before
   _ = player.press("", 320ms)
-  expect says(player.race_at(760ms), ["Finished in 74.50 s", "No ghost yet"])
+  expect says(player.race(:even(760ms)), ["Finished in 74.50 s", "No ghost yet"])
   expect is_fresh_start(player.press("2"), "quarter-final")
   expect player.press("g").contains("Time to beat: 74.50 s")
 }
@@ -486,7 +481,7 @@ test "at 80 by 24, every card fits, and none hides my boat" {
   for keys in ["", "r", "g", "r", "r", "r"] {
     _ = player.press(keys)
     player.expect_card_above_boat()
-    _ = player.race(t => sprint(t))
+    player.play(:rising(sprint))
     player.expect_card_above_boat()
   }
 
@@ -505,7 +500,7 @@ test "the card only says that I won the regatta if I beat all four rivals" {
     start = player.press(if round == digit { "{digit}" } else { "r" })
     expect start.contains("No title") == (digit > 1)
     player.expect_card_above_boat()
-    expect player.race(t => sprint(t)).contains("You beat the")
+    expect player.race(:rising(sprint)).contains("You beat the")
   }
 
   won = player.screen()
@@ -529,7 +524,7 @@ test "after three wins, the final's start card says that there's no title if I g
   var player = Player {}
   for key in ["g", "r", "r"] {
     expect not player.press(key).contains("No title")
-    expect player.race(t => sprint(t)).contains("Finished in 52.19 s")
+    expect player.race(:rising(sprint)).contains("Finished in 52.19 s")
   }
 
   three_wins = copy player.game
@@ -541,14 +536,14 @@ test "after three wins, the final's start card says that there's no title if I g
   player.game = three_wins
   final = player.press("r")
   expect is_fresh_start(final, "final") and not final.contains("No title")
-  expect player.race(t => sprint(t)).contains("CHAMPIONS")
+  expect player.race(:rising(sprint)).contains("CHAMPIONS")
 }
 
 test "a regatta that I began with 2 still has no title after a loss, and after a win" {
   var player = Player {}
   expect player.press("2").contains(no_title_words)
   expect says(player.press(" rr"), ["the quarter-final", no_title_words, "used your second chance"])
-  _ = player.race(t => sprint(t))
+  player.play(:rising(sprint))
   expect says(player.press("r"), ["the semi-final", no_title_words, "used your second chance"])
 }
 
@@ -583,7 +578,7 @@ test "the bottom row says what r and g do, all through a regatta" {
 test "the drum shows no tempo before the first beat, or once two beats have been missed" {
   var player = Player {}
   expect player.screen().contains("Drum   --/min")
-  for _ in 0..7 { _ = player.press(" ", 750ms) }
+  player.play(:even(750ms), :taps(7))
   _ = player.press(" ", 700ms)
   expect player.press("", 700ms).contains("Drum   80/min")
   expect says(player.press("", 200ms), ["Drum   --/min", "Give us a beat!"])
@@ -591,7 +586,7 @@ test "the drum shows no tempo before the first beat, or once two beats have been
 
 test "when I slow down, the call says that the crew is ahead of me, until it has settled" {
   var player = Player {}
-  for _ in 0..8 { _ = player.press(" ", 750ms) }
+  player.play(:even(750ms), :taps(8))
   _ = player.press(" ", 1s)
   expect says(player.press(" ", 500ms), ["Drum   60/min", "They're ahead of you"])
   _ = player.press("", 500ms)
@@ -601,9 +596,9 @@ test "when I slow down, the call says that the crew is ahead of me, until it has
 
 test "the status line has the figures of a race, which doesn't count if I leave it while ahead" {
   var player = Player {}
-  _ = player.race_at(750ms)
+  player.play(:even(750ms))
   _ = player.press("r")
-  for _ in 0..20 { _ = player.press(" ", 700ms) }
+  player.play(:even(700ms), :taps(20))
   figures = ["14.00 s", "166 m to go", "10.2 km/h", "Together  94%", "Ghost 2.2 m behind"]
   expect says(player.screen().lines()[0], figures)
   expect player.press("r").contains("Time to beat: 73.49 s")
@@ -612,7 +607,7 @@ test "the status line has the figures of a race, which doesn't count if I leave 
 test "a dead heat doesn't give my second chance back, and counts for my ghost" {
   var player = Player {}
   _ = player.press("1 rr")
-  tie = player.race_at(750ms)
+  tie = player.race(:even(750ms))
   expect says(tie, ["A dead heat with the Mill Ducks", "Press r to race the heat again"])
   expect player.press("r").contains("You've used your second chance")
   expect player.press("g").contains("Time to beat: 73.49 s")
@@ -623,11 +618,11 @@ test "resizing the terminal doesn't change a race" {
   player.session.resize((160, 48))
   _ = player.press("2")
   for size in [(40, 12), (80, 24)] {
-    for _ in 0..20 { _ = player.press(" ", 750ms) }
+    player.play(:even(750ms), :taps(20))
     player.session.resize(size)
   }
 
-  lost = player.race_at(750ms)
+  lost = player.race(:even(750ms))
   expect lost.contains("The Firecrackers won by 6.72 s")
   expect column(lost, 0) == ["20.15", "37.93", "55.71", "73.49"]
   expect column(lost, 1) == ["17.11", "35.11", "50.94", "66.77"]
