@@ -1,11 +1,12 @@
 import ./blade { blades_of }
 import ./boat { Boat, meter }
 import ./drum { Drum }
-import ./drummers { SteadyHand }
+import ./drummers { Drummable, Drummer, Progress, SteadyHand }
 import ./timing { Timing }
 import ./units { tick }
 
-// A crew, its drum and its boat, with no finish line.
+// A crew, its drum and its boat, with no finish line. Its clock only moves by whole ticks, so the
+// time of each tap is rounded down to one.
 type Practice {
   crew: Crew = Crew.new(),
   drum: Drum = Drum.new(),
@@ -21,13 +22,27 @@ fn Practice.rest(edit self, time: Duration) {
   }
 }
 
-// Drums at `tempo` beats a minute.
-fn Practice.play(edit self, tempo: Int, time: Duration) {
-  end = @now + time
-  while @now < end {
-    @drum.strike(@now)
-    @rest(1m / tempo)
+Practice is Drummable {
+  fn tap(edit self) { @drum.strike(@now) }
+  fn wait_until(edit self, clock: Duration) { @rest(clock - @now) }
+
+  fn progress(self) -> Progress {
+    Progress {
+      clock: @now,
+      meters: @boat.distance / meter,
+      ready_tempo: @crew.ready_tempo,
+      is_over: false,
+    }
   }
+}
+
+// Rounds a gap down to whole ticks, so that an even beat stays even.
+fn in_ticks(gap: Duration) -> Duration { gap.round_down(tick) }
+
+// Plays whole beats at `tempo` a minute, until they've lasted `time`.
+fn Practice.keep_tempo(edit self, tempo: Int, time: Duration) {
+  gap = in_ticks(1m / tempo)
+  @play(:even(gap), :taps(time.micros().ceil_div(gap.micros())))
 }
 
 // How far each paddler is behind the drum, in hundredths of a stroke.
@@ -38,14 +53,14 @@ fn Practice.lags(self) -> List<Int> {
 
 test "the crew falls in with a steady drum" {
   var practice = Practice {}
-  practice.play(each(45, 60, 80), 6s)
+  practice.keep_tempo(each(45, 60, 80), 6s)
   expect practice.lags().all(behind => behind.abs() <= 4)
   expect practice.crew.togetherness() >= 90
 }
 
 test "to a steady drum, the most eager paddler leads and the slowest trails" {
   var practice = Practice {}
-  practice.play(60, 10s)
+  practice.keep_tempo(60, 10s)
   expect roster[19].0 == 68 and practice.lags()[19] < 0
   expect roster[0].0 == 53 and practice.lags()[0] > 0
 }
@@ -68,7 +83,7 @@ test "a paddler is drawn toward each neighbor, and toward nobody else" {
 fn Practice.build_up(edit self, from: Int, to: Int, rise: Int) -> Int {
   var worst = 0
   for tempo in from..=to by rise {
-    @play(tempo, 1s)
+    @keep_tempo(tempo, 1s)
     for behind in @lags() { worst = max(worst, behind.abs()) }
   }
 
@@ -77,24 +92,24 @@ fn Practice.build_up(edit self, from: Int, to: Int, rise: Int) -> Int {
 
 test "the crew comes with a tempo that rises gently" {
   var practice = Practice {}
-  practice.play(80, 4s)
+  practice.keep_tempo(80, 4s)
   expect practice.build_up(80, 125, 1) <= 6
   expect practice.crew.togetherness() >= 90
 }
 
 test "the same tempo scatters a crew that's rushed to it" {
   var practice = Practice {}
-  practice.play(80, 4s)
+  practice.keep_tempo(80, 4s)
   _ = practice.build_up(80, 125, 9)
-  practice.play(125, 2s)
+  practice.keep_tempo(125, 2s)
   expect practice.crew.togetherness() < 30
 }
 
 test "a rush flusters the bow first, and then each bench in turn" {
   var practice = Practice {}, flustered_benches = List<Int>()
-  practice.play(80, 4s)
+  practice.keep_tempo(80, 4s)
   for _ in 0..8 {
-    practice.play(120, 500ms)
+    practice.keep_tempo(120, 500ms)
     paddlers = practice.crew.paddlers
     for n in 2..crew_size { expect paddlers[n].fluster <= paddlers[n - 2].fluster }
     flustered_benches.push(paddlers.count(each => each.fluster > full_fluster / 2) / 2)
@@ -106,7 +121,7 @@ test "a rush flusters the bow first, and then each bench in turn" {
 
 test "waiting doesn't get a rushed crew ready" {
   var practice = Practice {}
-  practice.play(each(110, 150, 1500), 30s)
+  practice.keep_tempo(each(110, 150, 1500), 30s)
   expect practice.crew.ready_tempo == easy_tempo
 }
 
@@ -121,13 +136,14 @@ fn Practice.expect_visible_recovery(edit self, tempo: Int) {
   start = @now
   var stroke_length = 0
   while @now - start < 10s {
-    @drum.strike(@now)
     from = @boat.distance
-    for _ in 0..1m / tempo / tick {
-      @rest(tick)
-      if @now - start >= 4s { expect not blades_of(@crew).any(each => each.is_clashing) }
-      if @now - start >= 7s { expect @count(:on_time) == crew_size }
-    }
+    @watch(:even(in_ticks(1m / tempo)), until: :taps(1), seen => {
+      if seen.now - start >= 4s {
+        expect not blades_of(seen.crew).any(each => each.is_clashing)
+      }
+
+      if seen.now - start >= 7s { expect seen.count(:on_time) == crew_size }
+    })
 
     stroke_length = @boat.distance - from
   }
@@ -140,16 +156,27 @@ fn Practice.expect_recovery(edit self, tempo: Int) {
   var watched = copy self
   watched.expect_visible_recovery(tempo)
 
-  @play(tempo, 5s)
+  @keep_tempo(tempo, 5s)
   expect @lags().all(behind => behind.abs() <= 5)
   expect @crew.togetherness() >= 85
+}
+
+// Expects the crew to be together and clear of clashes within five seconds, and to stay so.
+fn Practice.expect_recovery_by_hand(edit self, drummer: Drummer, hand: [Int] = [0]) {
+  start = @now
+  @watch(drummer, until: :time(14s), hand: hand, seen => {
+    if seen.now - start >= 5s {
+      expect not blades_of(seen.crew).any(each => each.is_clashing)
+      expect seen.crew.togetherness() >= 80
+    }
+  })
 }
 
 fn Practice.go_through(edit self, spells: [Spell]) {
   for spell in spells {
     match spell {
-      :play(tempo, seconds) => @play(tempo, 1s * seconds)
-      :coax(seconds) => for _ in 0..seconds * 2 { @play(@crew.ready_tempo / per_minute, 1s) }
+      :play(tempo, seconds) => @keep_tempo(tempo, 1s * seconds)
+      :coax(seconds) => for _ in 0..seconds * 2 { @keep_tempo(@crew.ready_tempo / per_minute, 1s) }
       :rest(seconds) => @rest(1s * seconds)
     }
   }
@@ -180,28 +207,17 @@ test "an unsteady hand brings a scattered crew back too" (
   tempo: EasyTempo,
   wobbles: [Wobble; 7],
 ) {
-  var practice = Practice {}, count = 0
-  practice.play(rush, 1s * seconds)
-  start = practice.now
-  while practice.now - start < 10s {
-    practice.drum.strike(practice.now)
-    for _ in 0..(1m / tempo + 1ms * wobbles[count % wobbles.size]) / tick {
-      practice.rest(tick)
-      if practice.now - start >= 5s {
-        expect not blades_of(practice.crew).any(each => each.is_clashing)
-        expect practice.crew.togetherness() >= 80
-      }
-    }
-
-    count += 1
-  }
+  var practice = Practice {}
+  practice.keep_tempo(rush, 1s * seconds)
+  gaps = wobbles.map(wobble => in_ticks(1m / tempo + 1ms * wobble))
+  practice.expect_recovery_by_hand(:repeating(gaps))
 }
 
-// The drum once took the change from the pause to the steady beat for a wobble, and smoothed it so
-// slowly that the marks stayed for ten seconds.
+// The change from the pause to the steady beat mustn't be smoothed over as a wobble, which would
+// take so long that the marks stayed.
 test "a slow beat clears the marks after a pause of any length" {
   var practice = Practice {}
-  practice.play(130, 5s)
+  practice.keep_tempo(130, 5s)
   practice.drum.strike(practice.now)
   practice.rest(50ms * each(16..36))
   practice.expect_recovery(each(45, 50, 55))
@@ -209,36 +225,17 @@ test "a slow beat clears the marks after a pause of any length" {
 
 test "an even 45 clears the marks after a gap of 1.1 s" {
   var practice = Practice {}
-  practice.play(130, 5s)
+  practice.keep_tempo(130, 5s)
   practice.drum.strike(practice.now)
   practice.rest(1100ms)
   practice.expect_recovery(45)
 }
 
-// Drums at `tempo` with taps that miss by `offs_ms`, over and over. Expects the crew to be together
-// and clear of clashes within five seconds, and to stay so.
-fn Practice.expect_recovery_by_hand(edit self, tempo: Int, offs_ms: [Int]) {
-  start = @now
-  var count = 0
-  while @now - start < 12s {
-    @drum.strike(@now)
-    count += 1
-    tap = start + 1m * count / tempo + 1ms * (offs_ms[count % offs_ms.size] - offs_ms[0])
-    while @now + tick <= tap {
-      @rest(tick)
-      if @now - start >= 5s {
-        expect not blades_of(@crew).any(each => each.is_clashing)
-        expect @crew.togetherness() >= 80
-      }
-    }
-  }
-}
-
 test "easing off to 75 brings the crew back, with taps 30 ms late and early in turn" {
   var practice = Practice {}
-  practice.play(130, 5s)
+  practice.keep_tempo(130, 5s)
   off = each(30, -30)
-  practice.expect_recovery_by_hand(75, [off, -off])
+  practice.expect_recovery_by_hand(:even(1m / 75), [off, -off])
 }
 
 test "whatever was played, any steady hand brings the crew back at a tempo that it's ready for" (
@@ -249,22 +246,22 @@ test "whatever was played, any steady hand brings the crew back at a tempo that 
   set_time_limit(120s)
   var practice = Practice {}
   practice.go_through(spells)
-  practice.expect_recovery_by_hand(practice.easier_tempo(effort), hand)
+  practice.expect_recovery_by_hand(:even(1m / practice.easier_tempo(effort)), hand)
 }
 
 test "a steady hand brings a crew back at the end of the green, however far it was coaxed" {
   var practice = Practice {}
   practice.go_through(List.filled(each(1, 2, 4), Spell.coax(6)))
-  practice.play(200, 3s)
+  practice.keep_tempo(200, 3s)
   hand: List<Int> = each([30, -30], [-30, 30], [0, 30, -30], [30, 30, -30], [30, -30, -30, 30])
-  practice.expect_recovery_by_hand(practice.easier_tempo(100), hand)
+  practice.expect_recovery_by_hand(:even(1m / practice.easier_tempo(100)), hand)
 }
 
 // The pause is too far from the beat to be smoothed over, but the hand has played the beat lately.
 test "a slow beat clears the marks after a stumble and a pause" {
   var practice = Practice {}
-  practice.play(45, 8s)
-  practice.play(170, 350ms)
+  practice.keep_tempo(45, 8s)
+  practice.keep_tempo(170, 350ms)
   practice.drum.strike(practice.now)
   practice.rest(10ms * each(118..150))
   practice.expect_recovery(45)
@@ -289,19 +286,19 @@ fn Practice.count(self, timing: Timing) -> Int {
 
 test "a crew that's settled is on time, and a change of tempo leaves it late or early" {
   var practice = Practice {}
-  practice.play(80, 6s)
+  practice.keep_tempo(80, 6s)
   expect practice.count(:on_time) == crew_size
 
   var hurried = copy practice, slowed = copy practice
-  hurried.play(100, 1800ms)
+  hurried.keep_tempo(100, 1800ms)
   expect hurried.count(:late) >= 15 and hurried.count(:early) == 0
-  slowed.play(60, 1500ms)
+  slowed.keep_tempo(60, 1500ms)
   expect slowed.count(:early) >= 15 and slowed.count(:late) == 0
 }
 
 test "the marks go away when the drum stops" {
   var practice = Practice {}
-  practice.play(130, 5s)
+  practice.keep_tempo(130, 5s)
   practice.rest(5s)
   expect practice.crew.paddlers.all(each => each.timing(practice.drum.beats, practice.now) is none)
 }
