@@ -179,3 +179,8 @@ pub fn run_on(
   race.play(drummer, until, hand)
   race
 }
+
+pub type Meters = Int where 0 <= it <= 170
+
+// A race that has gone as well as it can for the first `meters`.
+pub fn coaxed(meters: Int) -> Race { run_on(Race.new(), coaxing, :meters(meters)) }

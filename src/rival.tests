@@ -2,7 +2,7 @@ import ./blade { blades_of }
 import ./ghost { Ghost }
 import ./units { tick }
 
-// The tempos as the ticket gives them, at `t` seconds.
+// The tempos as NOTES.md gives them, at `t` seconds.
 fn plain_tempo(rival: Rival, t: F64) -> F64 {
   match rival {
     :mill_ducks => 80.0
