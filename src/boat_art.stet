@@ -2,6 +2,7 @@
 import ./blade { Blade, blades_of, full_reach }
 import ./boat { meter }
 import ./crew { benches }
+import ./opponent { Opponent }
 import ./picture { Ink, Picture }
 import ./race { Race }
 import ./rival { Rival }
@@ -56,7 +57,7 @@ const swing = 3
 // How long the drum flashes for.
 pub const flash_time = 110ms
 
-pub type Owner = player | ghost | rival(Rival)
+pub type Owner = player | opponent(Opponent)
 
 // Draws on a picture in a boat's own terms. `x` runs forward from the nose, so it's negative along
 // the hull, and `out` runs outward from the keel, on one side.
@@ -74,8 +75,8 @@ fn Brush.row(self, side: Side, out: Int) -> Int {
 fn Brush.plot(self, edit picture: Picture, side: Side, x: Int, out: Int, ink: Ink) {
   shown = match @owner {
     :player => ink
-    :ghost => ghostly(ink)
-    :rival(rival) => in_colors_of(rival, ink)
+    :opponent(:ghost) => ghostly(ink)
+    :opponent(:rival(rival)) => in_colors_of(rival, ink)
   }
 
   picture.plot(@nose + x, @row(side, out), shown)
@@ -109,7 +110,7 @@ fn seat(n: Size) -> Int { -bow[0].size - n / 2 * bench_length - 3 }
 
 pub fn draw(edit picture: Picture, brush: Brush, race: Race, is_drum_lit: Bool) {
   for side in Side.all {
-    if brush.owner != :ghost { draw_wake(edit picture, brush, side, race) }
+    if brush.owner != :opponent(:ghost) { draw_wake(edit picture, brush, side, race) }
     draw_sprite(edit picture, brush, side, stern, -boat_length, is_drum_lit)
     for count in 1..=benches {
       draw_sprite(
@@ -228,7 +229,7 @@ fn draw_paddle(edit picture: Picture, brush: Brush, side: Side, x: Int, blade: B
 
     brush.plot(edit picture, side, along, out, ink)
     if is_blade and blade.is_pulling() { brush.plot(edit picture, side, along + 1, out, :foam) }
-    if part == length and blade.is_clashing and brush.owner != :ghost {
+    if part == length and blade.is_clashing and brush.owner != :opponent(:ghost) {
       picture.label(brush.nose + along, brush.row(side, out), "*", Ink.spark.as_badge())
     }
   }

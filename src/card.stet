@@ -3,7 +3,7 @@ import unicode
 import extra/tui { Frame, Style }
 import ./boat { meter }
 import ./game { Game }
-import ./hud { hundredths, opponent_name, seconds }
+import ./hud { hundredths, seconds }
 import ./picture { Ink }
 import ./regatta { Regatta, Standing, after_winning_on, outcome_of }
 import ./rival { Rival }
@@ -109,7 +109,7 @@ fn what_comes_next(before: Regatta, standing: Standing) -> Text {
 // The other boat's times are from its whole run, so it needn't have got that far yet.
 fn times(game: Game) -> List<Text> {
   var rows: List<List<Text>> = [["", "You"]]
-  if game.opponent is not none { rows[0].extend([opponent_name(game), "Gap       "]) }
+  if game.opponent is some(other) { rows[0].extend([other.who.title(), "Gap       "]) }
   rows[0].push("Together")
 
   for n, split in game.race.splits.passed {

@@ -32,6 +32,11 @@ pub type Game {
     @opponent is some(other) and has_beats_of(other.original, regatta.rival)
   }
 
+  // The other boat is shown as that rival in a regatta, and as the ghost outside one.
+  claim if @opponent is some(other) {
+    if @regatta is some(regatta) { other.who == :rival(regatta.rival) } else { other.who == :ghost }
+  }
+
   // The other boat is always as far into its race as the player is into this one.
   claim if @opponent is some(ghost) { ghost.replay.now == min(@race.now, ghost.original.now) }
 
@@ -162,8 +167,8 @@ pub fn Game.pick_round(edit self, rival: Rival) {
 // The start line of a race in `regatta`, or of one against the ghost if that's none.
 fn Game.lined_up(self, take regatta: Regatta?) -> Game {
   opponent: Ghost? = match regatta {
-    some(entered) => Ghost.new(entered.rival.run())
-    none => @best.map(best => Ghost.new(best))
+    some(entered) => Ghost.new(:rival(entered.rival), entered.rival.run())
+    none => @best.map(best => Ghost.new(:ghost, best))
   }
 
   Game { best: copy @best, opponent, regatta, clock: @clock }

@@ -153,7 +153,7 @@ test "if I play a rival's beats, we tie, stroke for stroke, and that costs nothi
 }
 
 test "a rival takes no notice of me" {
-  var game = in_the_heat(), alone = Ghost.new(Rival.mill_ducks.run())
+  var game = in_the_heat(), alone = Ghost.new(:rival(:mill_ducks), Rival.mill_ducks.run())
   game.watch(:even(each(33ms, 600ms, 1h)), frame: frame, seen => {
     alone.run_until(seen.race.now)
     expect seen.opponent?.replay == alone.replay
@@ -167,7 +167,7 @@ test "a rival races the same race, whichever round I began at" {
   game.pick_round(first)
   for rival in Rival.all[Int(first)..] {
     game.restart()
-    var alone = Ghost.new(rival.run())
+    var alone = Ghost.new(:rival(rival), rival.run())
     while game.stage() is not :finished {
       game.play(coaxing, :taps(1))
       alone.run_until(game.race.now)

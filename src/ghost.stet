@@ -1,14 +1,20 @@
 // An earlier race, run again from its beats so that every stroke is the same.
 import ./history { later_beats_change_nothing, not_over_before, snapshot_at }
+import ./opponent { Opponent }
 import ./race { Race, has_kept_to }
 
-pub type Ghost { pub readonly original: Race, pub readonly replay: Race = Race.new() }
+pub type Ghost {
+  // Whose race it was: the player's own, or a rival's.
+  pub readonly who: Opponent,
+  pub readonly original: Race,
+  pub readonly replay: Race = Race.new(),
+}
   claim @original.is_finished() and has_kept_to(@replay, @original)
 
-pub fn Ghost.new(take original: Race) -> Ghost {
+pub fn Ghost.new(who: Opponent, take original: Race) -> Ghost {
   require original.is_finished()
 
-  Ghost { original }
+  Ghost { who, original }
 }
 
 pub fn Ghost.run_until(edit self, time: Duration) {

@@ -44,14 +44,13 @@ fn opponent_gap(game: Game) -> Run {
   }
 
   other = game.opponent else return run("  No ghost yet", dim)
-  name = opponent_name(game)
+  name = other.who.title()
 
   // The outcome goes by the other boat's whole race, and its replay finishes at that same time.
   proof finishes_with(other.replay, other.original)
 
   if other.replay.is_finished() {
-    verb = if game.regatta is none { "has" } else { "have" }
-    return run("  {name} {verb} finished", Style { color: :red })
+    return run("  {name} {other.who.has_or_have()} finished", Style { color: :red })
   }
 
   lead = game.race.boat.distance - other.replay.boat.distance
@@ -59,15 +58,13 @@ fn opponent_gap(game: Game) -> Run {
   if gap == "0.0" and game.outcome() is some(:won) {
     run("  {name} just behind", Style { color: :green })
   } else if gap == "0.0" {
-    run("  Level with the {game.regatta?.rival.title else "ghost"}")
+    run("  Level with the {other.who.noun()}")
   } else if lead > 0 {
     run("  {name} {gap} m behind", Style { color: :green })
   } else {
     run("  {name} {gap} m ahead", Style { color: :red })
   }
 }
-
-pub fn opponent_name(game: Game) -> Text { game.regatta?.rival.title else "Ghost" }
 
 // The drum's tempo, as a needle over what the crew is ready for.
 pub fn tempo_gauge(game: Game) -> List<Run> {

@@ -10,7 +10,7 @@ type Lurch = Int where 70 <= it <= 125
 
 // How together the crew was, on average over the whole race.
 fn Race.mean_togetherness(self) -> Int {
-  var ghost = Ghost.new(self), total = 0, samples = 0
+  var ghost = Ghost.new(:ghost, self), total = 0, samples = 0
   while not ghost.replay.is_finished() {
     samples += 1
     ghost.run_until(330ms * samples)

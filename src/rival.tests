@@ -38,7 +38,7 @@ expect (Rival.golden_dragons.run().now - 54290ms).abs() <= 200ms
 
 test "only the Firecrackers clash, from about 21 s to 27 s, and then they pull together again" {
   rival = each(Rival.all)
-  var ghost = Ghost.new(rival.run()), clashes = List<Duration>()
+  var ghost = Ghost.new(:rival(rival), rival.run()), clashes = List<Duration>()
   while not ghost.replay.is_finished() {
     ghost.run_until(ghost.replay.now + tick)
     if blades_of(ghost.replay.crew).any(each => each.is_clashing) { clashes.push(ghost.replay.now) }

@@ -55,7 +55,7 @@ fn draw(game: Game, width: Size, height: Size) -> Picture {
     brush = Brush {
       nose: river.to_pixels(other.replay.boat.distance) - left,
       keel: lane - 18,
-      owner: if game.regatta is some(regatta) { :rival(regatta.rival) } else { :ghost },
+      owner: :opponent(other.who),
     }
 
     boat_art.draw(edit picture, brush, other.replay, is_flashing(other.replay))

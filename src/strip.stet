@@ -3,6 +3,7 @@ import extra/tui { Frame, Style }
 import ./boat_art { colors_of }
 import ./game { Game }
 import ./ghost { finishes_with }
+import ./opponent { Opponent }
 import ./picture { Ink }
 import ./race { course_length }
 import ./splits { split_length }
@@ -25,15 +26,18 @@ pub fn paint(edit frame: Frame, game: Game) {
   }
 
   markers = place_markers(game, finish)
-  if markers.theirs is some(theirs) {
-    if game.regatta is some(regatta) {
-      put_marker(edit frame, "R", colors_of(regatta.rival).0, theirs, "rival", finish + 10)
-    } else {
-      put_marker(edit frame, "G", :pale_ghost, theirs, "ghost", finish + 10)
-    }
+  if game.opponent is some(other) and markers.theirs is some(theirs) {
+    (letter, ink, name) = marker_for(other.who)
+    put_marker(edit frame, letter, ink, theirs, name, finish + 10)
   }
 
   put_marker(edit frame, "Y", :hull, markers.mine, "you", finish + 3)
+}
+
+// The other boat's letter and ink, and its name in the key.
+table marker_for(who: Opponent) -> (Str, Ink, Str) {
+  :ghost        => ("G", :pale_ghost, "ghost")
+  :rival(rival) => ("R", colors_of(rival).0, "rival")
 }
 
 fn put_marker(edit frame: Frame, letter: Str, ink: Ink, column: Int, name: Str, key_column: Int) {
