@@ -5,7 +5,7 @@ import ./boat { meter }
 import ./game { Game }
 import ./hud { hundredths, seconds }
 import ./picture { Ink }
-import ./regatta { Regatta, Standing, after_winning_on, outcome_of }
+import ./regatta { Regatta, after_winning_on, outcome_of }
 import ./rival { Rival }
 import ./splits { Split, split_length }
 
@@ -34,25 +34,7 @@ pub fn of(game: Game) -> Card? {
       ],
       prompt: "Or press g for a regatta against four rivals, or 1 to 4 to pick a round.",
     }
-    :finished if game.regatta is some(regatta) and game.standing() is some(standing) =>
-      regatta_finish(game, regatta, standing)
-    :finished => Card {
-      title: "Finished in {seconds(game.race.now)}",
-      lines: [verdict(game.race.now, game.opponent?.original.now)],
-      times: times(game),
-      prompt: "Press r to race again",
-    }
-  }
-}
-
-fn verdict(time: Duration, ghost_time: Duration?) -> Text {
-  to_beat = ghost_time else return "That run is now your ghost"
-  if time < to_beat {
-    "A new best! You beat the ghost by {seconds(to_beat - time)}"
-  } else if time > to_beat {
-    "The ghost won by {seconds(time - to_beat)}"
-  } else {
-    "A dead heat with the ghost"
+    :finished => finish(game)
   }
 }
 
@@ -66,35 +48,39 @@ fn regatta_start(regatta: Regatta) -> Card {
   Card { title: "Regatta: the {regatta.rival.round}", lines, prompt: "Tap space to start" }
 }
 
-fn regatta_finish(game: Game, regatta: Regatta, standing: Standing) -> Card {
-  rival = regatta.rival
-  prompt = what_comes_next(regatta, standing)
-  if game.has_given_up {
+fn finish(game: Game) -> Card {
+  prompt = what_comes_next(game)
+  if game.has_given_up and game.opponent?.who is some(:rival(rival)) {
     return Card { title: "You gave up", lines: ["The {rival.title} won the {rival.round}"], prompt }
   }
 
-  their_time = game.opponent?.original.now else panic("a regatta race has a rival")
   Card {
-    title: if standing is :champion {
+    title: if game.standing() is some(:champion) {
       `\o/  CHAMPIONS OF THE RIVER!  \o/`
     } else {
       "Finished in {seconds(game.race.now)}"
     },
-    lines: [rival_verdict(rival, game.race.now, their_time)],
+    lines: [verdict(game)],
     times: times(game),
     prompt,
   }
 }
 
-fn rival_verdict(rival: Rival, time: Duration, their_time: Duration) -> Text {
-  match outcome_of(time, their_time) {
-    :won => "You beat the {rival.title} by {seconds(their_time - time)}"
-    :lost => "The {rival.title} won by {seconds(time - their_time)}"
-    :dead_heat => "A dead heat with the {rival.title}"
+fn verdict(game: Game) -> Text {
+  other = game.opponent else return "That run is now your ghost"
+  name = other.who.noun()
+  lead = seconds((game.race.now - other.original.now).abs())
+  match outcome_of(game.race.now, other.original.now) {
+    :won if other.who == :ghost => "A new best! You beat the {name} by {lead}"
+    :won => "You beat the {name} by {lead}"
+    :lost => "The {name} won by {lead}"
+    :dead_heat => "A dead heat with the {name}"
   }
 }
 
-fn what_comes_next(before: Regatta, standing: Standing) -> Text {
+fn what_comes_next(game: Game) -> Text {
+  (some(before), some(standing)) =
+    (game.regatta, game.standing()) else return "Press r to race again"
   match standing {
     :champion => "You won the regatta! Press r to go back to the ghost"
     :won_without_title => "You won the final! Press g to race all four rounds, or r for the ghost"
