@@ -122,9 +122,13 @@ pub fn Game.standing(self) -> Standing? {
   (try @regatta).after(try @outcome())
 }
 
-// A regatta ends with the race that wins the final or puts the player out.
-pub fn Game.is_in_regatta(self) -> Bool {
-  @regatta is not none and @standing() is not some(:champion | :won_without_title | :out)
+// This race is one of a regatta's, from its start card to its finish card.
+pub fn Game.is_regatta_race(self) -> Bool { @regatta is not none }
+
+// There's a regatta that the player can still win or lose. That's not so on its last card, once
+// they've won the final or are out.
+pub fn Game.has_undecided_regatta(self) -> Bool {
+  @is_regatta_race() and @standing() is not some(:champion | :won_without_title | :out)
 }
 
 // Goes to the start line of the next race. But a regatta race that's still on is only given up, so
@@ -134,7 +138,7 @@ pub fn Game.restart(edit self) {
 
   match @stage() {
     :ready => {}
-    :racing if @regatta is not none => @has_given_up = true
+    :racing if @is_regatta_race() => @has_given_up = true
     :finished if @standing() is some(:still_in(next)) => self = @lined_up(next)
     :racing | :finished => self = @lined_up(none)
   }
@@ -145,7 +149,7 @@ pub fn Game.toggle_regatta(edit self) {
   claim if @stage() is :ready and @regatta is some(regatta) { regatta.rival == :mill_ducks }
 
   if @stage() is :racing { return }
-  self = @lined_up(if @is_in_regatta() { none } else { Regatta.new(:mill_ducks) })
+  self = @lined_up(if @has_undecided_regatta() { none } else { Regatta.new(:mill_ducks) })
 }
 
 // Begins a new regatta at this rival's round, in place of any other, unless a race is on.

@@ -107,7 +107,7 @@ table call_color(call: Call) -> tui.Color {
 }
 
 pub fn legend(game: Game) -> List<Run> {
-  r_does = if game.regatta is none {
+  r_does = if not game.is_regatta_race() {
     "restart"
   } else if game.stage() is :finished {
     "go on"
@@ -121,7 +121,7 @@ pub fn legend(game: Game) -> List<Run> {
     run("r", bold),
     run(" {r_does}  "),
     run("g", bold),
-    run(if game.is_in_regatta() { " leave regatta  " } else { " regatta  " }),
+    run(if game.has_undecided_regatta() { " leave regatta  " } else { " regatta  " }),
     run("q", bold),
     run(" quit  "),
   ]
