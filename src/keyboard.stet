@@ -3,16 +3,12 @@
 import screen_io { ScreenIo }
 import tasks
 import extra/tui
+import ./command { known_keys }
 
 // The time is noted at least this often, so that a long gap can only mean that the program stopped.
 const longest_wait = 250ms
 
 const max_input_bytes = 4096
-
-// The keys that the view plays, and those that the screen's library looks out for: q, Ctrl-C,
-// Ctrl-L and Ctrl-Z.
-pub const game_keys = " rg1234"
-const screen_keys = "q\x03\x0c\x1a"
 
 // No hand presses one key this soon after another.
 const shortest_key_gap = 10ms
@@ -62,17 +58,15 @@ pub fn KeyLog.note(edit self, bytes: [u8], time: Duration) {
 fn KeyLog.are_new_keys(self, bytes: [u8], gap: Duration) -> Bool {
   if gap < shortest_key_gap { return false }
 
-  are_all_used = bytes.all(byte => is_used(byte))
+  are_all_known = bytes.all(byte => known_keys.has(byte))
   if @parser.bytes_to_end_paste() is not none {
-    are_all_used and (bytes.size == 1 or gap >= longest_paste_gap)
+    are_all_known and (bytes.size == 1 or gap >= longest_paste_gap)
   } else if bytes[0].is_digit() {
-    are_all_used and gap >= shortest_digit_gap
+    are_all_known and gap >= shortest_digit_gap
   } else {
-    is_used(bytes[0]) or bytes.starts_with("\x1b")
+    known_keys.has(bytes[0]) or bytes.starts_with("\x1b")
   }
 }
-
-fn is_used(byte: u8) -> Bool { game_keys.has(byte) or screen_keys.has(byte) }
 
 fn KeyLog.note_keys(edit self, time: Duration) {
   while @parser.next() is some(event) {

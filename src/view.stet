@@ -3,10 +3,10 @@ import colors { ColorSupport }
 import extra/term_ui as ui
 import extra/tui { Run }
 import ./card
+import ./command { Command }
 import ./game { Game }
 import ./hud
-import ./keyboard { Input, game_keys }
-import ./rival { Rival }
+import ./keyboard { Input }
 import ./scene
 import ./strip
 
@@ -14,11 +14,13 @@ const frame_time = 25ms
 
 // This runs again after every key or timer, so the state only changes inside a handler.
 pub fn show(edit game: Game, palette: ColorSupport, take_inputs: fn() -> List<Input>) {
-  if ui.every("frame", frame_time) or game_keys.chars.any(key => ui.is_pressed(:char(key))) {
+  is_frame_due = ui.every("frame", frame_time)
+  pressed = Command.all.first_where(each => ui.is_pressed(:char(each.key)))
+  if pressed == :quit {
+    ui.quit()
+  } else if is_frame_due or pressed is not none {
     for input in take_inputs() { play(edit game, input) }
   }
-
-  if ui.is_pressed(:char('q')) { ui.quit() }
 
   line(hud.status(game))
   ui.with_size((columns, rows) => {
@@ -41,12 +43,19 @@ pub fn show(edit game: Game, palette: ColorSupport, take_inputs: fn() -> List<In
 // A key takes effect at the time that it arrived, however long ago that was.
 fn play(edit game: Game, input: Input) {
   game.catch_up(input.time)
-  match input.key {
-    some(:char(' ')) => game.beat()
-    some(:char('r')) => game.restart()
-    some(:char('g')) => game.toggle_regatta()
-    some(:char(digit)) if digit is '1'..='4' => game.pick_round(Rival.all[Int(digit) - Int('1')])
-    else => {}
+  some(:char(key)) = input.key else return
+  pressed = command.of(key) else return
+  match pressed {
+    :beat => game.beat()
+    :restart => game.restart()
+    :toggle_regatta => game.toggle_regatta()
+    :pick_heat => game.pick_round(:mill_ducks)
+    :pick_quarter_final => game.pick_round(:firecrackers)
+    :pick_semi_final => game.pick_round(:herons)
+    :pick_final => game.pick_round(:golden_dragons)
+    // The inputs run ahead of the screen's library, so `show` quits when that gets to the key.
+    // Otherwise q could overtake a Ctrl-C or a Ctrl-Z that was typed before it.
+    :quit => {}
   }
 }
 
