@@ -10,15 +10,6 @@ const longest_wait = 250ms
 
 const max_input_bytes = 4096
 
-// No hand presses one key this soon after another.
-const shortest_key_gap = 10ms
-
-// Function keys have digits in them, and over a slow line their bytes may be up to this far apart.
-const shortest_digit_gap = 50ms
-
-// A paste's next piece may have nothing but the game's keys in it, if it comes sooner than this.
-const longest_paste_gap = 500ms
-
 // A time on the program's clock, and the key that was pressed then, if one was.
 pub data Input { time: Duration, key: tui.Key? = none }
 
@@ -56,17 +47,33 @@ pub fn KeyLog.note(edit self, bytes: [u8], time: Duration) {
 // Whether `bytes`, which came `gap` after the last ones, are keys of their own. If not, they may be
 // the rest of what those began.
 fn KeyLog.are_new_keys(self, bytes: [u8], gap: Duration) -> Bool {
-  if gap < shortest_key_gap { return false }
-
-  are_all_known = bytes.all(byte => known_keys.has(byte))
-  if @parser.bytes_to_end_paste() is not none {
-    are_all_known and (bytes.size == 1 or gap >= longest_paste_gap)
+  if is_too_soon_for_a_hand(gap) {
+    false
+  } else if @parser.bytes_to_end_paste() is not none {
+    are_typed_during_paste(bytes, gap)
   } else if bytes[0].is_digit() {
-    are_all_known and gap >= shortest_digit_gap
+    are_typed_digits(bytes, gap)
   } else {
-    known_keys.has(bytes[0]) or bytes.starts_with("\x1b")
+    begins_a_key(bytes[0])
   }
 }
+
+// No hand presses one key this soon after another.
+fn is_too_soon_for_a_hand(gap: Duration) -> Bool { gap < 10ms }
+
+// A paste's next piece may have nothing but known keys in it. So they only count as typed if one
+// comes by itself, or the paste has stalled for half a second.
+fn are_typed_during_paste(bytes: [u8], gap: Duration) -> Bool {
+  are_all_known(bytes) and (bytes.size == 1 or gap >= 500ms)
+}
+
+// Function keys have digits in them, and over a slow line their bytes may be up to 50 ms apart.
+fn are_typed_digits(bytes: [u8], gap: Duration) -> Bool { are_all_known(bytes) and gap >= 50ms }
+
+// An Esc begins an arrow or a function key, which mustn't be read as the end of a stray one.
+fn begins_a_key(byte: u8) -> Bool { known_keys.has(byte) or byte == '\x1b' }
+
+fn are_all_known(bytes: [u8]) -> Bool { bytes.all(byte => known_keys.has(byte)) }
 
 fn KeyLog.note_keys(edit self, time: Duration) {
   while @parser.next() is some(event) {
