@@ -85,13 +85,15 @@ fn recruit(n: Size) -> Paddler {
 // Moves on by the tick that ends `now`. `cue` is from its start, and is none if the drum is silent.
 pub fn Crew.step(edit self, cue: Cue?, now: Duration) {
   // However flustered they are, a tempo that they're ready for calms everyone in every tick.
+  // Fluster comes and goes over 20 ticks, so a tick leaves 95% of it.
   claim if cue is some(heard) and heard.tempo <= old @ready_tempo {
     every n in 0..crew_size {
       @paddlers[n].fluster * 100 <= (old @paddlers)[n].fluster * 95
     }
   }
 
-  // A mashed key flusters everyone at once, however well the race was going.
+  // A mashed key flusters everyone at once, however well the race was going. Mashing is 300 a
+  // minute, twice the sprint tempo, and a tick of it adds 500, which is a 20th of a full fluster.
   claim if cue is some(heard) and heard.tempo >= 300 * per_minute {
     every n in 0..crew_size {
       @paddlers[n].fluster >= (old @paddlers)[n].fluster * 95 / 100 + 500
@@ -99,52 +101,58 @@ pub fn Crew.step(edit self, cue: Cue?, now: Duration) {
   }
 
   rush = @rush(cue)
-  is_mashed = cue is some(heard) and heard.tempo >= mashing_tempo
+  is_mashed = is_mashing(cue)
 
   // Everyone reacts to where the others were, so that the order of the loop doesn't matter.
   before = @paddlers
   for n in 0..crew_size {
     invariant every m in n..crew_size { @paddlers[m] == before[m] }
     invariant every m in 0..n {
-      passed_back = if m >= 2 and not is_mashed { min(rush, before[m - 2].fluster) } else { rush }
-      @paddlers[m].fluster == (before[m].fluster * 19 + passed_back) / 20
+      @paddlers[m].fluster == (before[m].fluster * 19 + alarm_for(before, m, rush, is_mashed)) / 20
     }
 
-    me = before[n]
-    var wanted_pace = me.temperament.natural_pace, tug = neighbors_tug(before, n)
-    if cue is some(heard) {
-      // Even to a drum, the eager push a little and the slow drag.
-      leaning = (me.temperament.natural_pace - average_pace) * 2 / 5
-      wanted_pace = min(heard.tempo, @ready_tempo) + leaning
-      tug += drum_tug(lag(me.phase, heard.phase))
-    }
-
-    // A rush reaches the bow first and is passed back bench by bench. Calm reaches all at once,
-    // and so does mashing, or the stern would row on through short bursts of it.
-    alarm = if not is_mashed and before.get(n - 2) is some(ahead) {
-      min(rush, ahead.fluster)
-    } else {
-      rush
-    }
-
-    @paddlers[n].step(wanted_pace, tug, alarm, now)
+    pace = wanted_pace(before[n], cue, @ready_tempo)
+    @paddlers[n].step(pace, tug_on(before, n, cue), alarm_for(before, n, rush, is_mashed), now)
   }
 
+  @ready_tempo = next_ready_tempo(@ready_tempo, cue, rush)
+}
+
+// A paddler follows the drum as far as the crew is ready to, and keeps their own pace without it.
+fn wanted_pace(me: Paddler, cue: Cue?, ready_tempo: Int) -> Int {
+  heard = cue else return me.temperament.natural_pace
+
+  // Even to a drum, the eager push a little and the slow drag.
+  leaning = (me.temperament.natural_pace - average_pace) * 2 / 5
+  min(heard.tempo, ready_tempo) + leaning
+}
+
+fn is_mashing(cue: Cue?) -> Bool { cue is some(heard) and heard.tempo >= mashing_tempo }
+
+// A rush reaches the bow first and is passed back bench by bench. Calm reaches all at once, and so
+// does mashing, or the stern would row on through short bursts of it.
+fn alarm_for(paddlers: [Paddler; crew_size], n: Size, rush: Fluster, is_mashed: Bool) -> Fluster {
+  if not is_mashed and paddlers.get(n - 2) is some(ahead) { min(rush, ahead.fluster) } else { rush }
+}
+
+// The crew warms up while it's calm and drummed near what it's ready for, and otherwise cools.
+fn next_ready_tempo(ready_tempo: Int, cue: Cue?, rush: Fluster) -> Int {
   is_coaxed =
-    cue is some(heard) and heard.tempo + headroom > @ready_tempo and rush < full_fluster / 4
-  @ready_tempo = if is_coaxed {
-    @ready_tempo + (sprint_tempo - @ready_tempo) / ticks_to_warm_up
+    cue is some(heard) and heard.tempo + headroom > ready_tempo and rush < full_fluster / 4
+  if is_coaxed {
+    ready_tempo + (sprint_tempo - ready_tempo) / ticks_to_warm_up
   } else {
-    max(@ready_tempo - cooling_per_tick, easy_tempo)
+    max(ready_tempo - cooling_per_tick, easy_tempo)
   }
 }
 
-// How much the drum alarms the crew. A mashed or held key is just a very bad rush.
+// How much the drum alarms the crew. `alarm_for` says who that reaches.
 pub fn Crew.rush(self, cue: Cue?) -> Fluster {
   // Easy drumming never alarms the crew, whatever has gone before.
   claim if cue is some(heard) and heard.tempo <= easy_tempo { result == 0 }
 
-  // No amount of coaxing gets it ready for a mashed key.
+  // No amount of coaxing gets it ready for a mashed key, since 175 is more than a panicking rush
+  // past the sprint tempo.
   claim if cue is some(heard) and heard.tempo >= 175 * per_minute { result == full_fluster }
 
   heard = cue else return 0
@@ -174,6 +182,12 @@ pub proof fn a_steady_hand_never_alarms(
   claim crew.rush(cue_after(beats, now)) == 0
 
   hears_a_steady_hand(beats, period, misses, now)
+}
+
+fn tug_on(paddlers: [Paddler; crew_size], n: Size, cue: Cue?) -> Int {
+  var tug = neighbors_tug(paddlers, n)
+  if cue is some(heard) { tug += drum_tug(lag(paddlers[n].phase, heard.phase)) }
+  tug
 }
 
 // The drum pulls at full strength on anyone who's a sixth of a stroke out or more, so nobody can
