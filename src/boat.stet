@@ -48,12 +48,8 @@ spec fn push_of(pulling: [Blade]) -> Int {
 pub fn Boat.step(edit self, blades: [Blade]) {
   require blades.size == crew_size
 
-  // Speed comes only from blades that are in the water and clear of the others.
-  claim if not blades.any(each => each.is_in_water() and not each.is_clashing) {
-    @speed <= old @speed
-  }
-
-  // And it gains no more than those blades could give it if they were the only ones there.
+  // Speed comes only from blades that are in the water and clear of the others. The boat gains no
+  // more than those could give it if they were the only ones there.
   claim @speed <= old @speed + push_of(blades.filter(each => pulls(each)))
 
   // A boat that's at rest gains all of that, so no pulling blade is left out.

@@ -75,12 +75,7 @@ pub spec fn Paddler.has_earned(self, mark: Timing?, beats: [Duration], now: Dura
 
 // The verdict on the paddler's last stroke, or on the one before while that's still undecided.
 pub fn Paddler.timing(self, beats: [Duration], now: Duration) -> Timing? {
-  claim if result is not none {
-    (@last_catch is some(last) and result == judge(last, beats, now))
-      or (@catch_before is some(before) and result == judge(before, beats, now))
-  }
-
-  claim if beats.is_sorted() { @has_earned(result, beats, now) }
+  claim @has_earned(result, beats, now)
 
   judge(try @last_catch, beats, now) else judge(try @catch_before, beats, now)
 }

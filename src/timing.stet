@@ -15,7 +15,8 @@ pub spec fn is_settled(caught_at: Duration, beats: [Duration], now: Duration) ->
   any beat in beats { (caught_at - beat).abs() <= max(60ms, now - caught_at) }
 }
 
-// The catch really was that. One that's midway between two beats is late, and not early.
+// The catch really was that. One that's midway between two beats is late, and not early, so long as
+// the beats are in order, as a drum's always are.
 pub spec fn is_true_of(
   verdict: Timing,
   caught_at: Duration,
@@ -30,7 +31,9 @@ pub spec fn is_true_of(
     :early => any beat in beats {
       beat - caught_at > 60ms
         and is_nearest(beat - caught_at, beats, caught_at, now)
-        and every other in beats { other >= caught_at or caught_at - other > beat - caught_at }
+        and if beats.is_sorted() {
+          every other in beats { other >= caught_at or caught_at - other > beat - caught_at }
+        }
     }
   }
 }
@@ -38,28 +41,9 @@ pub spec fn is_true_of(
 // Judges a catch by the beat that's nearest to it. Returns none while a beat that's still to come
 // could turn out nearer, since a stroke that looks late for one beat may be early for the next.
 pub fn judge(caught_at: Duration, beats: [Duration], now: Duration) -> Timing? {
-  claim if result is some(:late) {
-    any beat in beats {
-      caught_at - beat > 60ms and is_nearest(caught_at - beat, beats, caught_at, now)
-    }
-  }
-
-  claim if result is some(:early) {
-    any beat in beats {
-      beat - caught_at > 60ms and is_nearest(beat - caught_at, beats, caught_at, now)
-    }
-  }
-
-  // Nobody is blamed for a stroke that was on a beat, and nobody is let off once it's certain.
-  claim (result is some(:on_time)) == any beat in beats { (caught_at - beat).abs() <= 60ms }
-  claim if result is none {
-    every beat in beats { (caught_at - beat).abs() > now - caught_at }
-  }
-
+  // There's a verdict as soon as it's certain, so nobody is let off, and it's always the truth.
   claim (result is not none) == is_settled(caught_at, beats, now)
-  claim if result is some(verdict) and beats.is_sorted() {
-    is_true_of(verdict, caught_at, beats, now)
-  }
+  claim if result is some(verdict) { is_true_of(verdict, caught_at, beats, now) }
 
   nearest = try beats.min_by(beat => (caught_at - beat).abs())
   gap = (caught_at - nearest).abs()
