@@ -55,7 +55,7 @@ A rival has a crew just like yours. If you win, you go on to the next round. Aft
 
 - The boat gains no more speed than its pulling blades could give it, and a lifted or clashing blade never helps. It never drifts backward, and a tap by itself moves neither the boat nor a paddle.
 - A stroke is late or early exactly when its blade enters the water more than 60 ms from the nearest beat that you played. While a beat that's still to come could change that, the paddler is judged on the stroke before, if that one is certain.
-- A beat that comes 750 ms or more after the last never alarms the crew. Nor do nine taps that are each within 30 ms of an even beat, at a tempo from 45 to 120 that the crew is ready for.
+- A beat that comes 750 ms or more after the last never alarms the crew. Nor is it alarmed once your last nine taps are each within 30 ms of an even beat, at a tempo from 45 to 120 that the crew is ready for.
 - Nobody is more flustered than the paddler ahead, and fluster fades while the crew hears a tempo that it's ready for. Hearing 175 a minute or more always alarms it fully, and 300 or more flusters everyone at once.
 - Outside a regatta, you race your fastest finished race of the session. This ghost keeps to your clock, repeats every stroke, and finishes in the same time.
 - A rival always races the same race, whatever you do and however you got to its round. If you play its beats, you tie.
